@@ -1,0 +1,23 @@
+# Notes
+
+## Open questions about the spec
+- **How do priority and "most specific" combine?** SPEC.md doesn't say. Here two types are compared
+  by the priorities along their lines of descent, from the root down, and a longer line beats its
+  own beginning. So a subtype always beats its parent, but its priority can't lift it over a type
+  whose root has a higher priority than its own root.
+- **Is the evidence part of a final verdict?** Here it is, and so is the list of tied types. So a
+  verdict may wait for bytes that can't change the type: those of an earlier alternative, of an
+  earlier part of a search window, or of a type that might tie.
+- **What if a tie is left after the hints?** The type that was listed first is reported, and the
+  verdict says so and names the others.
+
+## Rules that must always hold
+1. A final verdict never changes when more bytes arrive, in whatever order they come.
+2. A type is reported only if its signature matches the data, and so does each of its ancestors'.
+3. No type that matches is more specific than the one reported, or outranks it.
+4. A file's name only chooses among types that tie on their contents.
+5. An offset that points outside the data fails that test, and nothing else. No data causes a panic.
+6. I'm never asked for bytes in vain: a range starts at a byte that I haven't given, and stays
+   within the end that I've told of. So complete data always gets a final verdict.
+
+## Other rules
