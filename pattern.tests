@@ -1,0 +1,52 @@
+import ./sample { Sample }
+
+// Searches a sample in which each "?" is a byte that hasn't been seen. The data may go on.
+fn search_partial(pattern: Str, seen: Str, from: Size, to: Size) -> Outcome {
+  var sample = Sample()
+  for at, byte in reverse seen.bytes {
+    if byte != '?' { sample.add(at, [byte]) }
+  }
+
+  Pattern(pattern, []).search(:partial(sample), from, to)
+}
+
+test "the first match that lies wholly in the window is found" {
+  pattern = Pattern("ab", each("", "\x7f\x7f"))
+  view = View.whole("ab-ab-ab")
+  expect pattern.search(view, 0, 8) == :found(0)
+  expect pattern.search(view, 1, 8) == :found(3)
+  expect pattern.search(view, 1, 5) == :found(3)
+  expect pattern.search(view, 1, 4) == :absent
+  expect pattern.search(view, 9, 8) == :absent
+}
+
+test "a mask hides bits of both the data and the pattern" {
+  pattern = Pattern("<h?l", [0xff, 0xdf, 0, 0xdf])
+  expect pattern.search(:whole("<H-L"), 0, 4) == :found(0)
+  expect pattern.search(:whole("<h\0l"), 0, 4) == :found(0)
+  expect pattern.search(:whole("<i?l"), 0, 4) == :absent
+}
+
+// One wrong byte is enough, wherever it is.
+expect search_partial("GIF8", "X", 0, 4) == :absent
+expect search_partial("GIF8", "??X", 0, 4) == :absent
+
+// A request begins at the first byte that's missing.
+expect search_partial("GIF8", "GI", 0, 4) == :needs(Range { at: 2, size: 2 })
+expect search_partial("ab", "xxxa", 0, 10) == :needs(Range { at: 4, size: 6 })
+
+// A match may span pieces, and a gap before it only matters if an earlier match could use it.
+expect search_partial("abc", "xabc", 0, 10) == :found(1)
+expect search_partial("abc", "x?xabc", 0, 10) == :found(3)
+expect search_partial("abc", "x?bcabc", 0, 10) == :needs(Range { at: 1, size: 9 })
+
+test "requests for a huge window double in size" {
+  var sample = Sample(), sizes = List<Int>()
+  for _ in 0..4 {
+    :needs(range) = Pattern("x", []).search(:partial(sample), 0, 1 << 40) else panic("no request")
+    sample.add(range.at, List.filled(range.size, u8(0)))
+    sizes.push(range.size / 1024)
+  }
+
+  expect sizes == [64, 64, 128, 256]
+}
