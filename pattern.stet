@@ -1,15 +1,10 @@
 // Looks for a run of masked bytes in data that may have gaps.
 
-import ./view { Range, View }
+import ./view { Outcome, Range, View }
 
 // A search asks for this much of its window at first, and then for as much again as it has been
 // through. So a huge window never calls for a huge buffer, and repeated searches take linear time.
 const first_request = 64 * 1024
-
-pub type Outcome =
-  | found(Size)  // The first match is at this offset, whatever the unseen bytes turn out to be.
-  | absent       // There's no match, whatever they turn out to be.
-  | needs(Range)
 
 pub type Pattern {
   pub readonly bytes: List<u8>,

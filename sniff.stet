@@ -2,7 +2,15 @@
 
 pub module
 
+import ./byte_test
+import ./pointer
 import ./sample
+import ./view
 
 pub type Sample = sample.Sample
 pub type Contradiction = sample.Contradiction
+pub type Range = view.Range
+pub type Test = byte_test.Test
+pub type InvalidTest = byte_test.InvalidTest
+pub type Pointer = pointer.Pointer
+pub type Format = pointer.Format

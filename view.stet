@@ -5,6 +5,9 @@ import ./sample { Sample }
 // The bytes from offset `at` up to, but not including, `at + size`.
 pub data Range { at: Size, size: Size }
 
+// The result of looking for something in a view. Only `needs` can change as more bytes arrive.
+pub type Outcome = found(Size) | absent | needs(Range)
+
 pub type View = whole([u8]) | partial(read Sample)
 
 // Returns an offset that the data doesn't reach.

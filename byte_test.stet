@@ -1,0 +1,45 @@
+// One test of a signature: some bytes, and where to look for them.
+
+import ./pattern { Pattern }
+import ./pointer { Pointer, follow_all }
+import ./view { Outcome, View }
+
+pub table InvalidTest | message: Str {
+  no_bytes            | "a test has no bytes to look for"
+  wrong_mask_size     | "a test's mask isn't the same size as its bytes"
+  window_too_small    | "a test's window is too small to hold its bytes"
+}
+
+pub InvalidTest is Shown {
+  fn text(self) -> Text { @message }
+}
+
+pub type Test { pattern: Pattern, at: Size, via: List<Pointer>, window: Size }
+
+// Makes a test that passes if the data has `bytes` at the offset `at`.
+// - `mask`: only the bits that are set in it are compared.
+// - `window`: the bytes may lie anywhere in this many, counting from the offset.
+// - `via`: `at` holds a pointer to the offset, or the first of a chain of pointers.
+pub fn Test.new(
+  bytes: [u8],
+  at: Size = 0,
+  mask: [u8] = [],
+  window: Size? = none,
+  via: [Pointer] = [],
+) -> Test fails InvalidTest {
+  if bytes.is_empty() { fail :no_bytes }
+  if not mask.is_empty() and mask.size != bytes.size { fail :wrong_mask_size }
+  if window is some(size) and size < bytes.size { fail :window_too_small }
+
+  Test { pattern: Pattern(bytes, mask), at, via, window: window else bytes.size }
+}
+
+// Returns how many bytes a match covers.
+internal fn Test.size(self) -> Size { @pattern.bytes.size }
+
+// Looks for the first place at which the test passes.
+internal fn Test.check(self, view: View) -> Outcome {
+  place = follow_all(view, @at, @via)
+  :found(from) = place else return place
+  @pattern.search(view, from, min(from + @window, view.end()))
+}

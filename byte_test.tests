@@ -1,0 +1,66 @@
+import ./pointer { Format }
+import ./sample { Sample }
+import ./view { Range }
+
+expect Test("") fails :no_bytes
+expect Test("ab", mask: [0xff]) fails :wrong_mask_size
+expect Test("ab", window: 1) fails :window_too_small
+
+expect Test("b", at: 1).check(:whole("ab")) == :found(1)
+expect Test("b").check(:whole("ab")) == :absent
+expect Test("b", window: 1 << 56).check(:whole("ab")) == :found(1)
+expect Test("b", at: 1 << 56, window: 1 << 56).check(:whole("ab")) == :absent
+
+fn x_via(pointer: Pointer, at: Size = 0) -> Test { Test("x", at: at, via: [pointer]) }
+
+test "each format is read in its own size and byte order" {
+  (format, number) = each(
+    (Format.byte, [9, 1, 1, 1, 1, 1, 1, 1]),
+    (Format.be16, [0, 9, 1, 1, 1, 1, 1, 1]),
+    (Format.le16, [9, 0, 1, 1, 1, 1, 1, 1]),
+    (Format.be32, [0, 0, 0, 9, 1, 1, 1, 1]),
+    (Format.le32, [9, 0, 0, 0, 1, 1, 1, 1]),
+    (Format.be64, [0, 0, 0, 0, 0, 0, 0, 9]),
+    (Format.le64, [9, 0, 0, 0, 0, 0, 0, 0]),
+  )
+
+  data = concat([number.map(byte => u8(byte)), "-x"])
+  expect x_via(Pointer { format }).check(:whole(data)) == :found(9)
+}
+
+test "a pointer may be scaled, shifted and relative" {
+  view = View.whole("-\x02xxxxxx")
+  expect x_via(Pointer { format: :byte, scale: 3 }, 1).check(view) == :found(6)
+  expect x_via(Pointer { format: :byte, scale: 3, add: -2 }, 1).check(view) == :found(4)
+  expect x_via(Pointer { format: :byte, is_relative: true }, 1).check(view) == :found(3)
+}
+
+test "a chain of pointers may lead backward, to a window" {
+  byte = Pointer { format: :byte }
+  expect Test("x", window: 3, via: [byte, byte]).check(:whole("\x05---x\x02")) == :found(4)
+}
+
+test "a pointer that leads outside complete data fails its test" {
+  expect x_via(Pointer { format: :byte }).check(:whole("\x02x")) == :absent
+  expect x_via(Pointer { format: :byte, add: -2 }).check(:whole("\x01x")) == :absent
+  expect x_via(Pointer { format: :le32 }).check(:whole("\x02\0x")) == :absent
+}
+
+test "a huge pointer doesn't wrap around, and isn't worth a request" {
+  var sample = Sample()
+  sample.push([0xff; 8])
+  sample.push("x")
+  pointer = Pointer { format: :le64, scale: each(1, 0xffff_ffff), add: each(9, Int.max_value()) }
+  expect x_via(pointer).check(:partial(sample)) == :absent
+}
+
+test "a pointer's bytes are asked for first, and then those that it leads to" {
+  pe = Test("PE", at: 60, via: [Pointer { format: :le32 }])
+  var sample = Sample()
+  sample.add(60, [0, 1])
+  expect pe.check(:partial(sample)) == :needs(Range { at: 62, size: 2 })
+  sample.add(62, [0, 0])
+  expect pe.check(:partial(sample)) == :needs(Range { at: 256, size: 2 })
+  sample.end_at(257)
+  expect pe.check(:partial(sample)) == :absent
+}
