@@ -5,6 +5,7 @@ pub module
 import ./byte_test
 import ./pointer
 import ./sample
+import ./signature
 import ./view
 
 pub type Sample = sample.Sample
@@ -14,3 +15,5 @@ pub type Test = byte_test.Test
 pub type InvalidTest = byte_test.InvalidTest
 pub type Pointer = pointer.Pointer
 pub type Format = pointer.Format
+pub type Signature = signature.Signature
+pub type Evidence = signature.Evidence
