@@ -9,6 +9,12 @@ pub data Signature {
   // The alternatives. The signature matches if all the tests of any one of them pass, so `[[]]`
   // matches everything.
   any_of: List<List<Test>>,
+
+  // The name of the type that this is a subtype of, whose signature has to match as well.
+  parent: Text? = none,
+
+  // A higher one beats the type's siblings, and their subtypes. Types with no parent are siblings.
+  priority: Int = 0,
 }
 
 // Why a signature matched.

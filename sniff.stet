@@ -3,6 +3,7 @@
 pub module
 
 import ./byte_test
+import ./hierarchy
 import ./pointer
 import ./sample
 import ./signature
@@ -17,3 +18,4 @@ pub type Pointer = pointer.Pointer
 pub type Format = pointer.Format
 pub type Signature = signature.Signature
 pub type Evidence = signature.Evidence
+pub type InvalidTable = hierarchy.InvalidTable

@@ -1,0 +1,71 @@
+// Arranges signatures into families of types and subtypes, and ranks them.
+
+import ./signature { Signature }
+
+// Each case holds the name of the signature that's at fault.
+pub type InvalidTable =
+  | duplicate_name(Text)
+  | no_alternatives(Text)
+  | unknown_parent(Text)
+  | parent_cycle(Text)
+
+pub InvalidTable is Shown {
+  fn text(self) -> Text {
+    match self {
+      :duplicate_name(name) => "there's more than one signature named {name}"
+      :no_alternatives(name) => "{name} has no alternatives, so it could never match"
+      :unknown_parent(name) => "the parent of {name} isn't in the table"
+      :parent_cycle(name) => "{name} is its own ancestor"
+    }
+  }
+}
+
+pub data Entry {
+  signature: Signature,
+
+  // The index of the parent's entry.
+  parent: Size?,
+
+  // The priorities of the type's ancestors, from the root down, and then its own. Lists compare
+  // like words in a dictionary, so a subtype outranks its parent, and equal lists are a tie.
+  rank: List<Int>,
+}
+
+// Returns an entry for each signature. Parents come before their subtypes, and types of the same
+// depth, which are the only ones that can tie, stay in the order in which they were listed.
+pub fn arrange(signatures: [Signature]) -> List<Entry> fails InvalidTable {
+  var entries = List<Entry>(), placed = Map<Text, Size>()
+  for signature in parents_first(signatures) {
+    parent = signature.parent.map(name => placed.get(name) else panic("a parent came too late"))
+    var rank = if parent is some(index) { copy entries[index].rank } else { List<Int>() }
+    rank.push(signature.priority)
+    placed[signature.name] = entries.size
+    entries.push(Entry { signature, parent, rank })
+  }
+
+  entries
+}
+
+fn parents_first(signatures: [Signature]) -> List<Signature> fails InvalidTable {
+  var by_name = Map<Text, Size>()
+  for index, signature in signatures {
+    if by_name.has(signature.name) { fail :duplicate_name(signature.name) }
+    if signature.any_of.is_empty() { fail :no_alternatives(signature.name) }
+    by_name[signature.name] = index
+  }
+
+  signatures.sorted_by(signature => depth(signature, signatures, by_name))
+}
+
+// Returns how many ancestors a type has.
+fn depth(start: Signature, signatures: [Signature], by_name: Map<Text, Size>) -> Size
+    fails InvalidTable {
+  var current: read Signature = start
+  for count in 0..signatures.size {
+    parent = current.parent else return count
+    current = signatures[by_name.get(parent) else fail :unknown_parent(current.name)]
+  }
+
+  // A walk with as many steps as there are types has entered a cycle, so this type is on it.
+  fail :parent_cycle(current.name)
+}
