@@ -3,11 +3,12 @@
 pub module
 
 import ./byte_test
-import ./hierarchy
+import ./hierarchy { Entry }
 import ./pointer
+import ./ranking
 import ./sample
-import ./signature
-import ./view
+import ./signature { Status }
+import ./view { View }
 
 pub type Sample = sample.Sample
 pub type Contradiction = sample.Contradiction
@@ -19,3 +20,70 @@ pub type Format = pointer.Format
 pub type Signature = signature.Signature
 pub type Evidence = signature.Evidence
 pub type InvalidTable = hierarchy.InvalidTable
+
+// The most specific type that some data matches.
+pub data Match {
+  name: Text,
+
+  // Why each of the type's ancestors matched, from the root down, and then why it did.
+  evidence: List<Evidence>,
+
+  // The other types that the contents fit just as well, in the order in which they were listed.
+  tied_with: List<Text>,
+}
+
+// In both cases, the match is none if no type has matched.
+pub type Verdict =
+  | final(Match?)         // No further bytes can change this.
+  | needs(Range, Match?)  // The range to read next, and the best match so far, which may not last.
+
+// A table of signatures. It never changes, so one can serve any number of files.
+pub type Sniffer { entries: List<Entry> }
+
+// The signatures may be in any order, which only matters when types tie.
+pub fn Sniffer.new(signatures: [Signature]) -> Sniffer fails InvalidTable {
+  Sniffer { entries: hierarchy.arrange(signatures) }
+}
+
+// Identifies data from the parts that have been seen so far.
+pub fn Sniffer.sniff(self, seen: Sample) -> Verdict { @judge(:partial(seen)) }
+
+// Identifies complete data, without copying it. For the first part of some data, use `sniff`.
+pub fn Sniffer.identify(self, bytes: [u8]) -> Match? {
+  :final(best) = @judge(:whole(bytes)) else panic("complete data left a verdict open")
+  best
+}
+
+fn Sniffer.judge(self, data: View) -> Verdict {
+  statuses = ranking.check_types(@entries, data)
+  leaders = ranking.leaders(@entries, statuses)
+  best = if leaders.is_empty() { none } else { @report(data, statuses, leaders) }
+  if ranking.next_need(@entries, statuses, leaders.first()) is some(range) {
+    :needs(range, best)
+  } else {
+    :final(best)
+  }
+}
+
+fn Sniffer.report(self, data: View, statuses: [Status], leaders: [Size]) -> Match {
+  winner = leaders[0]
+  Match {
+    name: @entries[winner].signature.name,
+    evidence: @evidence(data, statuses, winner),
+    tied_with: leaders
+      .filter(index => index != winner)
+      .map(index => @entries[index].signature.name),
+  }
+}
+
+fn Sniffer.evidence(self, data: View, statuses: [Status], winner: Size) -> List<Evidence> {
+  var evidence = List<Evidence>(), next: Size? = winner
+  while next is some(index) {
+    alternative = statuses[index].alternative else panic("a type matched without its parent")
+    evidence.push(@entries[index].signature.evidence(data, alternative))
+    next = @entries[index].parent
+  }
+
+  evidence.reverse()
+  evidence
+}

@@ -1,0 +1,81 @@
+fn formats() -> Sniffer {
+  Sniffer([
+    Signature { name: "epub", parent: "zip", any_of: [[Test("epub", at: 8)]] },
+    Signature { name: "zip", any_of: [[Test("PK")]] },
+    Signature { name: "dos", any_of: [[Test("MZ")]] },
+    Signature {
+      name: "pe",
+      parent: "dos",
+      any_of: [[Test("PE", at: 2, via: [Pointer { format: :byte }])]],
+    },
+    Signature { name: "pdf", priority: -1, any_of: [[Test("%PDF", window: 64)]] },
+  ])
+}
+
+fn prefix(bytes: [u8]) -> Sample {
+  var seen = Sample()
+  seen.push(bytes)
+  seen
+}
+
+test "the most specific type is reported, with evidence from its root down" {
+  expect formats().identify("MZ\x05--PE") == Match {
+    name: "pe",
+    evidence: [
+      Evidence { name: "dos", alternative: 0, ranges: [Range { at: 0, size: 2 }] },
+      Evidence { name: "pe", alternative: 0, ranges: [Range { at: 5, size: 2 }] },
+    ],
+    tied_with: [],
+  }
+}
+
+expect formats().identify("") is none
+expect Sniffer([]).sniff(Sample()) == :final(none)
+
+// A subtype's own signature isn't enough.
+expect formats().identify("PK------epub")?.name == "epub"
+expect formats().identify("XX------epub") is none
+
+// A pointer past the end fails the subtype, and leaves the parent.
+expect formats().identify("MZ\xff--PE")?.name == "dos"
+
+test "a match stays provisional while a subtype is open" {
+  var seen = prefix("MZ\x70")
+  :needs(range, so_far) = formats().sniff(seen) else panic("the verdict came too soon")
+  expect range == Range { at: 0x70, size: 2 } and so_far?.name == "dos"
+
+  (bytes, name) = each(("PE", "pe"), ("N", "dos"), ("", "dos"))
+  if bytes.is_empty() { seen.end_at(0x70) } else { seen.add(0x70, bytes) }
+  expect formats().sniff(seen) is :final(some(best)) and best.name == name
+}
+
+test "a type that can't win isn't waited for" {
+  expect formats().sniff(prefix("PK------x")) is :final(some(best)) and best.name == "zip"
+}
+
+test "a type that could outrank the match is waited for" {
+  var seen = Sample()
+  seen.add(1, "K%PDF")
+  expect formats().sniff(seen) is :needs(Range { at: 0, size: 2 }, some(best))
+    and best.name == "pdf"
+}
+
+fn matching(name: Str, priority: Int, take parent: Text? = none) -> Signature {
+  Signature { name, any_of: [[]], priority, parent }
+}
+
+fn winner(signatures: [Signature]) -> Text? { Sniffer(signatures).identify("")?.name }
+
+// Priority decides between siblings, and never puts a parent ahead of its subtype.
+expect winner([matching("a", 1), matching("b", 2)]) == "b"
+expect winner([matching("a", 9), matching("a1", Int.min_value(), "a")]) == "a1"
+expect winner([matching("a", 0), matching("a1", 1, "a"), matching("a2", 2, "a")]) == "a2"
+
+// Families are compared by their roots, and then by how specific they get.
+expect winner([matching("a", 1), matching("a1", 9, "a"), matching("b", 2)]) == "b"
+expect winner([matching("b", 1), matching("a", 1), matching("a1", 0, "a")]) == "a1"
+
+test "a tie goes to the type that was listed first, and the others are named" {
+  best = try Sniffer([matching("c", 0), matching("a", 0), matching("b", 0)]).identify("")
+  expect best.name == "c" and best.tied_with == ["a", "b"]
+}
