@@ -15,6 +15,9 @@ pub data Signature {
 
   // A higher one beats the type's siblings, and their subtypes. Types with no parent are siblings.
   priority: Int = 0,
+
+  // Patterns for the file names that suggest this type, such as "*.png". They only settle ties.
+  hints: List<Text> = [],
 }
 
 // Why a signature matched.

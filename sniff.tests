@@ -26,6 +26,7 @@ test "the most specific type is reported, with evidence from its root down" {
       Evidence { name: "pe", alternative: 0, ranges: [Range { at: 5, size: 2 }] },
     ],
     tied_with: [],
+    chosen_by: :contents,
   }
 }
 
@@ -77,5 +78,29 @@ expect winner([matching("b", 1), matching("a", 1), matching("a1", 0, "a")]) == "
 
 test "a tie goes to the type that was listed first, and the others are named" {
   best = try Sniffer([matching("c", 0), matching("a", 0), matching("b", 0)]).identify("")
-  expect best.name == "c" and best.tied_with == ["a", "b"]
+  expect best.name == "c" and best.tied_with == ["a", "b"] and best.chosen_by == :listing_order
 }
+
+fn office() -> Sniffer {
+  Sniffer([
+    Signature { name: "ole", any_of: [[Test("OLE")]], hints: ["*.ole"] },
+    Signature { name: "doc", parent: "ole", any_of: [[]], hints: ["*.doc"] },
+    Signature { name: "xls", parent: "ole", any_of: [[]], hints: ["*.xls"] },
+    Signature { name: "msi", parent: "ole", any_of: [[]], hints: ["*.msi"], priority: -1 },
+    Signature { name: "png", any_of: [[Test("PNG")]], hints: ["*.png"] },
+  ])
+}
+
+test "a hint settles a tie" {
+  best = try office().identify("OLE", "budget.xls")
+  expect best.name == "xls" and best.tied_with == ["doc"] and best.chosen_by == :file_name
+  expect best.evidence.map(step => step.name) == ["ole", "xls"]
+}
+
+test "a hint can't choose a type that's ruled out, less specific or of lower priority" {
+  best = try office().identify("OLE", each("a.png", "a.ole", "a.msi"))
+  expect best.name == "doc" and best.chosen_by == :listing_order
+}
+
+expect office().identify("PNG", "a.png")?.chosen_by == :contents
+expect office().identify("???", "a.png") is none
