@@ -1,0 +1,183 @@
+// Compares the package with a slow model that only knows complete files, and calls none of its
+// code.
+
+import random { Rng }
+import sniff { Basis, Evidence, Match, Pointer, Range, Sample, Verdict }
+import ./worlds { PlainTest, PlainType, build, random_bytes, random_file, random_table }
+
+fn target(pointer: Pointer, at: Int, file: [u8]) -> Int? {
+  number: i128 = match pointer.format {
+    :byte => try file.get(at)
+    :be16 => try file.be16(at)
+    :le16 => try file.le16(at)
+    :be32 => try file.be32(at)
+    :le32 => try file.le32(at)
+    :be64 => try file.be64(at)
+    :le64 => try file.le64(at)
+  }
+
+  offset = number * pointer.scale + pointer.add + if pointer.is_relative { at } else { 0 }
+  if 0 <= offset <= file.size { Int(offset) } else { none }
+}
+
+fn first_match(plain: PlainTest, file: [u8]) -> Range? {
+  var from: Int = plain.at
+  for pointer in plain.via { from = try target(pointer, from, file) }
+  for at in from..=from + plain.window - plain.bytes.size {
+    var is_match = true
+    for index, byte in try file.slice(at, at + plain.bytes.size) {
+      if ((byte ^ plain.bytes[index]) & plain.mask[index]) != 0 { is_match = false }
+    }
+
+    if is_match { return Range { at, size: plain.bytes.size } }
+  }
+
+  none
+}
+
+// Returns none unless the type and all its ancestors match.
+fn evidence(types: [PlainType], index: Size, file: [u8]) -> List<Evidence>? {
+  above = if types[index].parent is some(parent) {
+    try evidence(types, parent, file)
+  } else {
+    List<Evidence>()
+  }
+
+  for alternative, tests in types[index].any_of {
+    ranges = tests.filter_map(plain => first_match(plain, file))
+    if ranges.size == tests.size {
+      return above + [Evidence { name: "{index}", alternative, ranges }]
+    }
+  }
+
+  none
+}
+
+// Walks down from the roots, a generation at a time, keeping the matches of the highest priority.
+fn best_types(types: [PlainType], file: [u8]) -> List<Int> {
+  matches = List
+    .filled_by(types.size, index => index)
+    .filter(index => evidence(types, index, file) is not none)
+
+  var best = List<Int>(), generation = matches.filter(index => types[index].parent is none)
+  while generation.map(index => types[index].priority).max() is some(top) {
+    best = generation.filter(index => types[index].priority == top)
+    generation = matches.filter(index => types[index].parent is some(parent) and best.has(parent))
+  }
+
+  best
+}
+
+fn model(types: [PlainType], file: [u8], extension: Int) -> Match? {
+  best = best_types(types, file)
+  hinted = best.first_where(index => types[index].extension == extension)
+  winner: Int = try (hinted else best.first())
+  chosen_by: Basis = if best.size == 1 {
+    :contents
+  } else if hinted is none {
+    :listing_order
+  } else {
+    :file_name
+  }
+
+  Match {
+    name: "{winner}",
+    evidence: try evidence(types, winner, file),
+    tied_with: best.filter(index => index != winner).map(index => "{index}"),
+    chosen_by,
+  }
+}
+
+// Runs a check on many tables and files, with a file name's extension for each.
+fn in_many_worlds<E>(seed: u32, check: fn([PlainType], [u8], Int, edit Rng) fails E) fails E {
+  var rng = random.new(seed)
+  for _ in 0..20 {
+    types = random_table(edit rng)
+    file = random_file(edit rng)
+    extension = rng.below(4)
+    check(types, file, extension, edit rng)
+  }
+}
+
+test "complete data gets the model's answer" (seed: u32) {
+  in_many_worlds(seed, (types, file, extension, edit _) => {
+    expect build(types).identify(file, "a.{extension}") == model(types, file, extension)
+  })
+}
+
+// Makes up another file that the sample could have come from.
+fn completion(seen: Sample, edit rng: Rng) -> List<u8> {
+  size = rng.between(seen.extent(), min(seen.end, 20))
+  var file = random_bytes(edit rng, size)
+  for at, edit byte in file { byte = seen.get(at) else byte }
+  file
+}
+
+// Tells a sample about a few bytes anywhere in the file, or else about a read past its end.
+fn reveal_some(edit seen: Sample, file: [u8], edit rng: Rng) {
+  at = rng.below(file.size + 3)
+  if at >= file.size { return seen.end_at(at) }
+  seen.add(at, file[at..].first_items(rng.between(1, 3)))
+}
+
+test "a final verdict holds for any file that fits, and stays as bytes arrive" (seed: u32) {
+  in_many_worlds(seed, (types, file, extension, edit rng) => {
+    sniffer = build(types)
+    var seen = Sample(), was_final = false
+    for _ in 0..12 {
+      other = completion(seen, edit rng)
+      match sniffer.sniff(seen, "a.{extension}") {
+        :final(best) => {
+          expect best == model(types, file, extension) and best == model(types, other, extension)
+          was_final = true
+        }
+        :needs(range, so_far) => {
+          expect not was_final
+          expect seen.get(range.at) is none and 0 < range.size <= seen.end - range.at
+
+          // Even a provisional match is of a type that the file really has.
+          if so_far is some(best) {
+            expect evidence(types, try best.name.to_int(), other) is not none
+          }
+        }
+      }
+
+      reveal_some(edit seen, file, edit rng)
+    }
+  })
+}
+
+test "reading only what's asked for gets the model's answer" (seed: u32) {
+  in_many_worlds(seed, (types, file, extension, edit rng) => {
+    sniffer = build(types)
+    var seen = Sample()
+    while sniffer.sniff(seen, "a.{extension}") is :needs(range, _) {
+      before = copy seen
+      if range.at >= file.size {
+        seen.end_at(range.at)
+      } else {
+        seen.add(range.at, file[range.at..].first_items(rng.between(1, range.size)))
+      }
+
+      expect (seen.end, seen.get(range.at)) != (before.end, before.get(range.at))
+    }
+
+    expect sniffer.sniff(seen, "a.{extension}") == Verdict.final(model(types, file, extension))
+  })
+}
+
+// The tests above would prove little if nearly every world came out the same way.
+test "the random worlds have misses, subtypes and ties" {
+  var answers = List<Match?>()
+  for seed in 0..25 {
+    in_many_worlds(u32(seed), (types, file, extension, edit _) => {
+      answers.push(model(types, file, extension))
+    })
+  }
+
+  expect answers.count(answer => answer is none) >= 25
+  expect answers.count(answer => answer is some(best) and best.evidence.size >= 3) >= 25
+  for basis in Basis.all {
+    expect answers.count(answer => answer?.chosen_by == basis) >= 15
+  }
+}

@@ -1,0 +1,74 @@
+// Makes small random tables and files. They use so few byte values that matches, ties and pointers
+// that stay inside the file are all common.
+
+import random { Rng }
+import sniff { Format, Pointer, Signature, Sniffer, Test }
+
+// A plain description of a test, which the model can read. The mask is never left out.
+pub data PlainTest { bytes: List<u8>, mask: List<u8>, at: Size, window: Size, via: List<Pointer> }
+
+// A type's name is its position in the table. Its only hint is "*." and its extension.
+pub data PlainType { parent: Size?, priority: Int, extension: Int, any_of: List<List<PlainTest>> }
+
+pub fn random_file(edit rng: Rng) -> List<u8> {
+  size = rng.below(14)
+  random_bytes(edit rng, size)
+}
+
+pub fn random_bytes(edit rng: Rng, size: Size) -> List<u8> {
+  List.filled_by(size, _ => u8(if rng.chance(0.03) { 255 } else { max(0, rng.below(5) - 1) }))
+}
+
+pub fn random_table(edit rng: Rng) -> List<PlainType> {
+  // Each type's parent is earlier in this order, which has nothing to do with the table's.
+  var order = List.filled_by(rng.between(1, 8), index => index)
+  rng.shuffle(edit order)
+  List.filled_by(order.size, index => {
+    elders = order[..order.find(index) else panic("the order has every index")]
+    PlainType {
+      parent: if rng.chance(0.7) { rng.choice(elders) } else { none },
+      priority: if rng.chance(0.6) { 0 } else { rng.between(-1, 1) },
+      extension: rng.below(3),
+      any_of: List.filled_by(rng.between(1, 2), _ => {
+        List.filled_by(rng.below(3), _ => random_test(edit rng))
+      }),
+    }
+  })
+}
+
+fn random_test(edit rng: Rng) -> PlainTest {
+  size = rng.between(1, 3)
+  is_masked = rng.chance(0.4)
+  PlainTest {
+    bytes: random_bytes(edit rng, size),
+    mask: List.filled_by(size, _ => u8(if is_masked { rng.below(4) } else { 255 })),
+    at: rng.below(8),
+    window: size + if rng.chance(0.5) { 0 } else { rng.below(12) },
+    via: List.filled_by(max(0, rng.below(5) - 2), _ => Pointer {
+      format: if rng.chance(0.6) { :byte } else { Format.all[rng.below(Format.all.size)] },
+      scale: u32(rng.below(4)),
+      add: rng.between(-2, 3),
+      is_relative: rng.chance(0.3),
+    }),
+  }
+}
+
+pub fn build(types: [PlainType]) -> Sniffer {
+  var signatures = List<Signature>()
+  for index, plain in types {
+    signatures.push(Signature {
+      name: "{index}",
+      any_of: plain.any_of.map(tests => tests.map(plain_test => build_test(plain_test))),
+      parent: plain.parent.map(parent => "{parent}"),
+      priority: plain.priority,
+      hints: ["*.{plain.extension}"],
+    })
+  }
+
+  Sniffer(signatures)
+}
+
+fn build_test(plain: PlainTest) -> Test {
+  mask: List<u8> = if plain.mask.all(bits => bits == 255) { [] } else { plain.mask }
+  Test(plain.bytes, plain.at, mask, plain.window, plain.via)
+}
