@@ -1,0 +1,31 @@
+import system { FakeDisk }
+
+with Fs, Disk, FileInfo, FileControl = FakeDisk.new()
+
+fn type_of(bytes: [u8], name: Str = "data") -> Text? {
+  io.save("./{name}", bytes)
+  identify_file(formats.sniffer(), "./{name}")?.name
+}
+
+fn zeros(count: Size) -> List<u8> { List.filled(count, u8(0)) }
+
+test "files are identified by what they hold" {
+  expect type_of("") is none
+  expect type_of("\x89PNG\r\n\x1a\n", "photo.doc") == "image/png"
+  expect type_of("<!doctype html>\n<Html>") == "text/html"
+  expect type_of(concat(["PK\x03\x04", zeros(26), "%PDF-"])) == "application/zip"
+  expect type_of(concat([zeros(0x8001), "CD001"])) == "application/x-iso9660-image"
+}
+
+test "a pointer is followed, unless the file was cut short" {
+  header = concat(["MZ", zeros(58), "\0\x10\0\0"])
+  program = concat([header, zeros(0x1000 - 64), "PE\0\0"])
+  expect type_of(program) == "application/vnd.microsoft.portable-executable"
+  expect type_of(header) == "application/x-dosexec"
+}
+
+test "an old Office file's name says which kind it is" {
+  header: [u8] = "\xd0\xcf\x11\xe0\xa1\xb1\x1a\xe1"
+  expect type_of(header, "Budget.XLS") == "application/vnd.ms-excel"
+  expect type_of(header) == "application/x-ole-storage"
+}
