@@ -1,0 +1,74 @@
+// Runs the package on large data and large tables, and prints how long each case takes.
+
+import random
+import sniff { Sample, Signature, Sniffer, Test }
+
+const data_size = 64 << 20
+
+data WrongAnswer { case: Text }
+
+fn timed<E>(case: Str, is_right: fn() -> Bool fails E) fails E | WrongAnswer {
+  start = Clock.monotonic()
+  if not is_right() { fail WrongAnswer { case } }
+  Console.print("{case}: {Clock.monotonic() - start}")
+}
+
+fn searcher(mask: [u8]) -> Sniffer {
+  Sniffer([Signature { name: "end", any_of: [[Test("END!", mask: mask, window: 1 << 50)]] }])
+}
+
+fn is_found_last(sniffer: Sniffer, seen: Sample) -> Bool {
+  sniffer.sniff(seen) is :final(some(best)) and best.evidence[0].ranges[0].at == data_size - 4
+}
+
+fn large_data() {
+  data = concat([List.filled(data_size - 4, u8('e')), "END!"])
+  timed("a search of 64 MB", () => searcher("").identify(data) is not none)
+  timed("a masked search of 64 MB", () => searcher("\xdf\xdf\xdf\xff").identify(data) is not none)
+
+  timed("64 MB, read as it's asked for", () => {
+    sniffer = searcher("")
+    var seen = Sample()
+    while sniffer.sniff(seen) is :needs(range, _) {
+      seen.add(range.at, data[range.at..].first_items(range.size))
+    }
+
+    is_found_last(sniffer, seen)
+  })
+
+  timed("64 MB, in shuffled blocks of 4 KB", () => {
+    var blocks = List.filled_by(data_size / 4096, index => index * 4096), rng = random.new(1)
+    rng.shuffle(edit blocks)
+    var seen = Sample()
+    for at in blocks { seen.add(at, data[at..at + 4096]) }
+    is_found_last(searcher(""), seen)
+  })
+
+  timed("64 MB, given twice", () => {
+    var seen = Sample()
+    for _ in 0..2 { seen.add(0, data) }
+    is_found_last(searcher(""), seen)
+  })
+}
+
+fn large_tables() {
+  wide = Sniffer(List.filled_by(10_000, n => Signature { name: "{n}", any_of: [[Test("{n};")]] }))
+  timed("1,000 files against 10,000 signatures", () => {
+    List.filled_by(1000, n => "{n * 10}").all(name => wide.identify("{name};")?.name == name)
+  })
+
+  timed("a line of 2,000 subtypes", () => {
+    deep = Sniffer(List.filled_by(2000, n => Signature {
+      name: "{n}",
+      any_of: [[Test("x")]],
+      parent: if n == 1999 { none } else { "{n + 1}" },
+    }))
+
+    deep.identify("x") is some(best) and best.name == "0" and best.evidence.size == 2000
+  })
+}
+
+fn main() {
+  large_data()
+  large_tables()
+}
