@@ -80,9 +80,14 @@ internal fn Sample.run(self, at: Int) -> [u8] {
 // Returns the index of the piece that holds an offset, or else of the first one after it.
 fn Sample.piece_index(self, at: Int) -> Size { @pieces.partition_point(piece => piece.end() <= at) }
 
+// Returns the first offset at which the bytes differ from those that have been seen.
 fn Sample.first_change(self, at: Size, bytes: [u8]) -> Size? {
-  for index in 0..min(bytes.size, @extent() - at) {
-    if @get(at + index) is some(seen) and seen != bytes[index] { return at + index }
+  for index in @piece_index(at)..@pieces.size {
+    piece = @pieces[index]
+    if piece.at >= at + bytes.size { break }
+    for offset in max(at, piece.at)..min(at + bytes.size, piece.end()) {
+      if piece.bytes[offset - piece.at] != bytes[offset - at] { return offset }
+    }
   }
 
   none
