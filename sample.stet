@@ -23,49 +23,79 @@ type Piece { at: Size, bytes: List<u8> }
 fn Piece.end(self) -> Int { @at + @bytes.size }
 
 pub type Sample {
-  // These are in order and don't overlap, but they may touch.
   pieces: List<Piece>,
 
   // The data has no byte at this offset or after it. It may turn out to end sooner.
   pub readonly end: Size,
 }
+  claim are_in_order(@pieces)
+  claim every piece in @pieces { piece.at + piece.bytes.size <= @end }
 
-pub fn Sample.new() -> Sample { Sample { pieces: [], end: max_size } }
+pub fn Sample.new() -> Sample {
+  claim result.end == max_size and every at: Int { result.byte(at) is none }
+
+  Sample { pieces: [], end: max_size }
+}
 
 // Records bytes that were read at an offset. They may overlap earlier ones, if they agree with
 // them. A call that fails changes nothing.
 pub fn Sample.add(edit self, at: Size, bytes: [u8]) fails Contradiction {
+  claim succeeds == (old self).accepts(at, bytes)
+  claim if succeeds { @is_with(old self, at, bytes) } else { self == old self }
+
   if bytes.is_empty() { return }
   if at + bytes.size > @end { fail :byte_past_end(max(at, @end)) }
   if @first_change(at, bytes) is some(changed) { fail :changed_byte(changed) }
 
   var done = 0
   while done < bytes.size {
+    invariant 0 <= done and @is_with(old self, at, bytes[..min(done, bytes.size)])
+    decreases bytes.size - done
+
     known = @run(at + done).size
     done += if known > 0 { known } else { @fill_gap(at + done, bytes[done..]) }
   }
 }
 
 // Records the next chunk of a stream, which follows the furthest byte seen so far.
-pub fn Sample.push(edit self, bytes: [u8]) fails Contradiction { @add(@extent(), bytes) }
+pub fn Sample.push(edit self, bytes: [u8]) fails Contradiction {
+  claim if succeeds { @is_with(old self, (old self).extent(), bytes) } else { self == old self }
+
+  @add(@extent(), bytes)
+}
 
 // Records that there's no byte at this offset or after it. Give it the data's size if you know
 // that, or else any offset at which a read returned nothing.
 pub fn Sample.end_at(edit self, end: Size) fails Contradiction {
+  claim succeeds == ((old self).extent() <= end)
+  claim @end == if succeeds { min(old @end, end) } else { old @end }
+  claim every at: Int { @byte(at) == (old self).byte(at) }
+
   if @extent() > end { fail :byte_past_end(@extent() - 1) }
   @end = min(@end, end)
 }
 
 // Records that a stream has ended, so that the furthest byte seen so far is its last.
-pub fn Sample.finish(edit self) { @end = @extent() }
+pub fn Sample.finish(edit self) {
+  claim @end == (old self).extent() and every at: Int { @byte(at) == (old self).byte(at) }
+
+  @end = @extent()
+}
 
 // Returns the offset just after the furthest byte that has been seen.
 pub fn Sample.extent(self) -> Size {
+  claim result <= @end and (result == 0 or @byte(result - 1) is not none)
+  claim every at: Int {
+    if @byte(at) is not none { 0 <= at < result }
+  }
+
   if @pieces.last() is some(piece) { piece.end() } else { 0 }
 }
 
 // Returns the byte at an offset, if it has been seen.
 pub fn Sample.get(self, at: Int) -> u8? {
+  claim result == @byte(at)
+
   piece = try @pieces.get(@piece_index(at))
   if piece.at <= at { piece.bytes[at - piece.at] } else { none }
 }
@@ -73,15 +103,25 @@ pub fn Sample.get(self, at: Int) -> u8? {
 // Returns bytes that have been seen from an offset on, which are empty only if the first one
 // hasn't. They may stop short of the next gap.
 internal fn Sample.run(self, at: Int) -> [u8] {
+  claim result.is_empty() == (@byte(at) is none)
+  claim every index, byte in result { @byte(at + index) == byte }
+
   piece = @pieces.get(@piece_index(at)) else return []
   if piece.at <= at { piece.bytes[at - piece.at..] } else { [] }
 }
 
 // Returns the index of the piece that holds an offset, or else of the first one after it.
-fn Sample.piece_index(self, at: Int) -> Size { @pieces.partition_point(piece => piece.end() <= at) }
+fn Sample.piece_index(self, at: Int) -> Size {
+  claim result <= @pieces.size
+  claim every index, piece in @pieces { (index < result) == (piece.at + piece.bytes.size <= at) }
+
+  @pieces.partition_point(piece => piece.end() <= at)
+}
 
 // Returns the first offset at which the bytes differ from those that have been seen.
 fn Sample.first_change(self, at: Size, bytes: [u8]) -> Size? {
+  claim (result is none) == @agrees_with(at, bytes)
+
   for index in @piece_index(at)..@pieces.size {
     piece = @pieces[index]
     if piece.at >= at + bytes.size { break }
@@ -95,6 +135,9 @@ fn Sample.first_change(self, at: Size, bytes: [u8]) -> Size? {
 
 // Stores as many of the bytes as fit in the gap at an offset, and returns how many that was.
 fn Sample.fill_gap(edit self, at: Size, bytes: [u8]) -> Size {
+  proved require @byte(at) is none and not bytes.is_empty() and at + bytes.size <= @end
+  claim 0 < result <= bytes.size and @is_with(old self, at, bytes[..result])
+
   index = @piece_index(at)
   count = if @pieces.get(index) is some(next) { min(bytes.size, next.at - at) } else { bytes.size }
   if index > 0 and @pieces[index - 1].end() == at {
@@ -104,4 +147,39 @@ fn Sample.fill_gap(edit self, at: Size, bytes: [u8]) -> Size {
   }
 
   count
+}
+
+// The claims are written in terms of these definitions.
+
+// The byte that has been seen at an offset.
+pub spec fn Sample.byte(self, at: Int) -> u8? { byte_in(@pieces, at) }
+
+// Whether this is the sample `before` with these bytes, and no others, added.
+pub spec fn Sample.is_with(self, before: Sample, at: Int, bytes: [u8]) -> Bool {
+  @end == before.end and every offset: Int {
+    @byte(offset)
+      == if at <= offset < at + bytes.size { some(bytes[offset - at]) } else { before.byte(offset) }
+  }
+}
+
+pub spec fn Sample.accepts(self, at: Int, bytes: [u8]) -> Bool {
+  bytes.size == 0 or (at + bytes.size <= @end and @agrees_with(at, bytes))
+}
+
+spec fn Sample.agrees_with(self, at: Int, bytes: [u8]) -> Bool {
+  every offset in at..at + bytes.size {
+    @byte(offset) is none or @byte(offset) == bytes[offset - at]
+  }
+}
+
+// Pieces aren't empty and don't overlap, but they may touch.
+spec fn are_in_order(pieces: [Piece]) -> Bool {
+  every i, piece in pieces {
+    piece.bytes.size > 0 and every j in 0..i { pieces[j].at + pieces[j].bytes.size <= piece.at }
+  }
+}
+
+spec fn byte_in(pieces: [Piece], at: Int) -> u8? {
+  index = try pieces.find_where(piece => piece.at <= at < piece.at + piece.bytes.size)
+  pieces[index].bytes[at - pieces[index].at]
 }
