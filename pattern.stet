@@ -1,6 +1,6 @@
 // Looks for a run of masked bytes in data that may have gaps.
 
-import ./view { Outcome, Range, View }
+import ./view { Answer, Outcome, Range, View, seen_bytes_are_inside }
 
 // A search asks for this much of its window at first, and then for as much again as it has been
 // through. So a huge window never calls for a huge buffer, and repeated searches take linear time.
@@ -22,11 +22,16 @@ pub fn Pattern.new(bytes: [u8], mask: [u8]) -> Pattern {
 // Looks for the first match that lies wholly between the offsets `from` and `to`.
 pub fn Pattern.search(self, view: View, from: Size, to: Size) -> Outcome {
   require to <= view.end()
+  claim result.gives(@first_place(view, from, to), view)
 
   var start = from
   while start + @bytes.size <= to {
+    invariant from <= start and every earlier in from..start { @is_ruled_out(view, earlier) }
+    decreases to - start
+
     run = view.run(start).first_items(to - start)
     if run.size >= @bytes.size {
+      proof run_decides(self, view, start, run)
       if @find_in(run) is some(index) { return :found(start + index) }
       start += run.size - @bytes.size + 1
     } else if @is_contradicted(view, start) {
@@ -43,6 +48,9 @@ pub fn Pattern.search(self, view: View, from: Size, to: Size) -> Outcome {
 }
 
 fn Pattern.find_in(self, run: [u8]) -> Size? {
+  claim if result is some(start) { @occurs(run, start) }
+  claim every start in 0..(result else run.size) { not @occurs(run, start) }
+
   if @mask.is_empty() { return run.find_bytes(@bytes) }
   for start in 0..run.size - @bytes.size + 1 {
     if @begins(run[start..]) { return start }
@@ -53,6 +61,7 @@ fn Pattern.find_in(self, run: [u8]) -> Size? {
 
 fn Pattern.begins(self, run: [u8]) -> Bool {
   require run.size >= @bytes.size
+  claim result == @occurs(run, 0)
 
   for index in 0..@bytes.size {
     if not @allows(index, run[index]) { return false }
@@ -63,6 +72,8 @@ fn Pattern.begins(self, run: [u8]) -> Bool {
 
 // Whether a byte that has been seen rules out a match at `start`.
 fn Pattern.is_contradicted(self, view: View, start: Size) -> Bool {
+  claim result == @is_ruled_out(view, start)
+
   for index in 0..@bytes.size {
     if view.get(start + index) is some(byte) and not @allows(index, byte) { return true }
   }
@@ -72,10 +83,101 @@ fn Pattern.is_contradicted(self, view: View, start: Size) -> Bool {
 
 fn Pattern.allows(self, index: Size, byte: u8) -> Bool {
   require index < @bytes.size
+  claim result == @fits(index, byte)
 
   if @mask.is_empty() {
     byte == @bytes[index]
   } else {
     (byte & @mask[index]) == (@bytes[index] & @mask[index])
+  }
+}
+
+// The claims are written in terms of these definitions.
+
+// The first place in a window that the seen bytes don't rule out decides the answer.
+pub spec fn Pattern.first_place(self, view: View, from: Int, to: Int) -> Answer {
+  decreases max(0, to - from)
+  claim match result {
+    :at(at) => @is_first_candidate(view, from, to, at) and @is_at(view, at)
+    :open => any at in from..to {
+      @is_first_candidate(view, from, to, at) and not @is_at(view, at)
+    }
+    :nowhere => every at in from..to - @bytes.size + 1 { @is_ruled_out(view, at) }
+  }
+
+  if from + @bytes.size > to { return :nowhere }
+  if @is_ruled_out(view, from) { return @first_place(view, from + 1, to) }
+  if @is_at(view, from) { :at(from) } else { :open }
+}
+
+spec fn Pattern.is_first_candidate(self, view: View, from: Int, to: Int, at: Int) -> Bool {
+  from <= at <= to - @bytes.size
+    and not @is_ruled_out(view, at)
+    and every earlier in from..at { @is_ruled_out(view, earlier) }
+}
+
+spec fn Pattern.is_at(self, view: View, start: Int) -> Bool {
+  every index in 0..@bytes.size {
+    view.byte(start + index) is some(byte) and @fits(index, byte)
+  }
+}
+
+spec fn Pattern.is_ruled_out(self, view: View, start: Int) -> Bool {
+  any index in 0..@bytes.size {
+    view.byte(start + index) is some(byte) and not @fits(index, byte)
+  }
+}
+
+spec fn Pattern.occurs(self, run: [u8], start: Int) -> Bool {
+  0 <= start <= run.size - @bytes.size
+    and every index in 0..@bytes.size { @fits(index, run[start + index]) }
+}
+
+spec fn Pattern.fits(self, index: Int, byte: u8) -> Bool {
+  wanted = @bytes.get(index) else return false
+  if @mask.get(index) is some(bits) { (byte & bits) == (wanted & bits) } else { byte == wanted }
+}
+
+// Once a search is settled, more bytes and an earlier end leave it as it is.
+pub proof fn search_lasts(pattern: Pattern, earlier: View, later: View, from: Int, to: Int) {
+  require later.extends(earlier), 0 <= from <= 1 << 56
+
+  spec before = pattern.first_place(earlier, from, min(to, earlier.end()))
+
+  claim before == :open or pattern.first_place(later, from, min(to, later.end())) == before
+
+  seen_bytes_are_inside(earlier)
+  seen_bytes_are_inside(later)
+  prove every start: Int {
+    if pattern.is_ruled_out(earlier, start) { pattern.is_ruled_out(later, start) }
+  } by {
+    place_lasts(pattern, earlier, later, start)
+  }
+
+  if before is :at(at) {
+    place_lasts(pattern, earlier, later, at)
+    prove later.byte(at + pattern.bytes.size - 1) is not none
+    prove pattern.is_first_candidate(later, from, min(to, later.end()), at)
+  }
+}
+
+proof fn place_lasts(pattern: Pattern, earlier: View, later: View, start: Int) {
+  require later.extends(earlier)
+  claim if pattern.is_ruled_out(earlier, start) { pattern.is_ruled_out(later, start) }
+  claim if pattern.is_at(earlier, start) {
+    pattern.is_at(later, start) and not pattern.is_ruled_out(later, start)
+  }
+
+  seen_bytes_are_inside(earlier)
+}
+
+// A place that lies wholly in a run of seen bytes is decided by that run.
+proof fn run_decides(pattern: Pattern, view: View, start: Int, run: [u8]) {
+  require every index, byte in run { view.byte(start + index) == byte }
+  claim every at in start..start + run.size - pattern.bytes.size + 1 {
+    pattern.is_at(view, at) == pattern.occurs(run, at - start)
+      and pattern.is_ruled_out(view, at) != pattern.occurs(run, at - start)
+  } by {
+    prove every index in 0..pattern.bytes.size { view.byte(at + index) == run[at - start + index] }
   }
 }

@@ -20,6 +20,8 @@ pub fn View.end(self) -> Size {
 
 // Returns the byte at an offset, if it has been seen.
 pub fn View.get(self, at: Int) -> u8? {
+  claim result == @byte(at)
+
   match self {
     :whole(bytes) => bytes.get(at)
     :partial(sample) => sample.get(at)
@@ -28,6 +30,8 @@ pub fn View.get(self, at: Int) -> u8? {
 
 // Returns bytes that have been seen from an offset on, which may stop short of the next gap.
 pub fn View.run(self, at: Size) -> [u8] {
+  claim every index, byte in result { @byte(at + index) == byte }
+
   match self {
     :whole(bytes) => bytes[min(at, bytes.size)..]
     :partial(sample) => sample.run(at)
@@ -36,9 +40,52 @@ pub fn View.run(self, at: Size) -> [u8] {
 
 // Returns the first offset in `from..to` whose byte hasn't been seen.
 pub fn View.first_gap(self, from: Size, to: Size) -> Size? {
+  claim if result is some(gap) { from <= gap < to and @byte(gap) is none }
+  claim if result is none {
+    every at in from..to { @byte(at) is not none }
+  }
+
   for at in from..to {
     if @get(at) is none { return at }
   }
 
   none
+}
+
+// The claims are written in terms of these definitions.
+
+// The byte that has been seen at an offset.
+pub spec fn View.byte(self, at: Int) -> u8? {
+  match self {
+    :whole(bytes) => bytes.get(at)
+    :partial(sample) => sample.byte(at)
+  }
+}
+
+// Whether this view knows all that an earlier one did. A whole file extends each sample of it.
+pub spec fn View.extends(self, earlier: View) -> Bool {
+  @end() <= earlier.end()
+    and every at in 0..earlier.end() { earlier.byte(at) is none or @byte(at) == earlier.byte(at) }
+}
+
+// Whether a range is worth asking for: it starts at an unseen byte, and stops by the known end.
+pub spec fn View.lacks(self, range: Range) -> Bool {
+  range.size > 0 and range.at + range.size <= @end() and @byte(range.at) is none
+}
+
+// An outcome without the choice of what to ask for.
+pub spec type Answer = at(Int) | nowhere | open
+
+pub spec fn Outcome.gives(self, answer: Answer, view: View) -> Bool {
+  match self {
+    :found(at) => answer == :at(at)
+    :absent => answer == :nowhere
+    :needs(range) => answer == :open and view.lacks(range)
+  }
+}
+
+pub proof fn seen_bytes_are_inside(view: View) {
+  claim every at: Int {
+    if view.byte(at) is not none { 0 <= at < view.end() }
+  }
 }
