@@ -1,8 +1,8 @@
 // One test of a signature: some bytes, and where to look for them.
 
-import ./pattern { Pattern }
-import ./pointer { Pointer, follow_all }
-import ./view { Outcome, View }
+import ./pattern { Pattern, search_lasts }
+import ./pointer { Pointer, destination, destination_lasts, follow_all }
+import ./view { Answer, Outcome, View }
 
 pub table InvalidTest | message: Str {
   no_bytes            | "a test has no bytes to look for"
@@ -39,7 +39,26 @@ internal fn Test.size(self) -> Size { @pattern.bytes.size }
 
 // Looks for the first place at which the test passes.
 internal fn Test.check(self, view: View) -> Outcome {
+  claim result.gives(@answer(view), view)
+
   place = follow_all(view, @at, @via)
   :found(from) = place else return place
   @pattern.search(view, from, min(from + @window, view.end()))
+}
+
+// Where the test first passes, which is what the claims say that `check` returns.
+internal spec fn Test.answer(self, view: View) -> Answer {
+  :at(from) = destination(view, @at, @via) else return destination(view, @at, @via)
+  @pattern.first_place(view, from, min(from + @window, view.end()))
+}
+
+// Once a test has passed or failed, more bytes leave it as it is.
+pub proof fn answer_lasts(byte_test: Test, earlier: View, later: View) {
+  require later.extends(earlier)
+  claim byte_test.answer(earlier) == :open or byte_test.answer(later) == byte_test.answer(earlier)
+
+  destination_lasts(earlier, later, byte_test.at, byte_test.via)
+  if destination(earlier, byte_test.at, byte_test.via) is :at(from) {
+    search_lasts(byte_test.pattern, earlier, later, from, from + byte_test.window)
+  }
 }

@@ -1,6 +1,6 @@
 // Follows offsets that are read from the data itself.
 
-import ./view { Outcome, Range, View }
+import ./view { Answer, Outcome, Range, View, seen_bytes_are_inside }
 
 // How an unsigned number is stored.
 pub table Format | size: Size | is_big_endian: Bool {
@@ -25,8 +25,12 @@ pub data Pointer {
 
 // Follows a chain of pointers, of which the first is at `start`, and each leads to the next.
 pub fn follow_all(view: View, start: Size, pointers: [Pointer]) -> Outcome {
+  claim result.gives(destination(view, start, pointers), view)
+
   var at = start
-  for pointer in pointers {
+  for index, pointer in pointers {
+    invariant destination(view, start, pointers) == destination(view, at, pointers[index..])
+
     outcome = pointer.follow(view, at)
     :found(target) = outcome else return outcome
     at = target
@@ -37,6 +41,8 @@ pub fn follow_all(view: View, start: Size, pointers: [Pointer]) -> Outcome {
 
 // The outcome is absent if the number, or the offset that it leads to, is outside the data.
 fn Pointer.follow(self, view: View, at: Size) -> Outcome {
+  claim result.gives(@target(view, at), view)
+
   to = at + @format.size
   if to > view.end() { return :absent }
   if view.first_gap(at, to) is some(gap) { return :needs(Range { at: gap, size: to - gap }) }
@@ -47,6 +53,9 @@ fn Pointer.follow(self, view: View, at: Size) -> Outcome {
 }
 
 fn Format.read(self, view: View, at: Size) -> u64 {
+  proved require view.has_all(at, at + @size)
+  claim result == @number(view, at)
+
   var bytes = [u8(0); 8]
   for index in 0..@size {
     byte = view.get(at + index) else panic("a pointer was read before all its bytes were seen")
@@ -54,4 +63,65 @@ fn Format.read(self, view: View, at: Size) -> u64 {
   }
 
   bytes.load_le64(0)
+}
+
+// The claims are written in terms of these definitions, whose arithmetic is exact.
+
+pub spec fn destination(view: View, start: Int, pointers: [Pointer]) -> Answer {
+  decreases pointers.size
+  claim if result is :at(at) { at == start or 0 <= at < view.end() }
+
+  first = pointers.first() else return :at(start)
+  :at(next) = first.target(view, start) else return first.target(view, start)
+  destination(view, next, pointers[1..])
+}
+
+spec fn Pointer.target(self, view: View, at: Int) -> Answer {
+  if at + @format.size > view.end() { return :nowhere }
+  if not view.has_all(at, at + @format.size) { return :open }
+  offset = @offset(@format.number(view, at), at)
+  if 0 <= offset < view.end() { :at(offset) } else { :nowhere }
+}
+
+spec fn Pointer.offset(self, number: Int, at: Int) -> Int {
+  number * @scale + @add + if @is_relative { at } else { 0 }
+}
+
+spec fn Format.number(self, view: View, at: Int) -> Int {
+  bytes = range_list(0, @size).map(index => view.byte(at + index) else 0)
+  if @is_big_endian { big_endian(bytes) } else { little_endian(bytes) }
+}
+
+// More bytes don't move a destination, though the data may turn out to end before it.
+pub proof fn destination_lasts(earlier: View, later: View, start: Int, pointers: [Pointer]) {
+  require later.extends(earlier), 0 <= start <= 1 << 56
+  decreases pointers.size
+
+  spec before = destination(earlier, start, pointers)
+  spec after = destination(later, start, pointers)
+
+  claim before == :open
+    or after == before
+    or (after == :nowhere and before is :at(at) and at >= later.end())
+
+  if pointers.first() is some(first) {
+    target_lasts(earlier, later, start, first)
+    if first.target(earlier, start) is :at(next) {
+      destination_lasts(earlier, later, next, pointers[1..])
+    }
+  }
+}
+
+proof fn target_lasts(earlier: View, later: View, start: Int, pointer: Pointer) {
+  require later.extends(earlier), 0 <= start <= 1 << 56
+
+  spec before = pointer.target(earlier, start)
+  spec after = pointer.target(later, start)
+
+  claim before == :open
+    or after == before
+    or (after == :nowhere and before is :at(at) and at >= later.end())
+
+  seen_bytes_are_inside(earlier)
+  seen_bytes_are_inside(later)
 }

@@ -41,9 +41,7 @@ pub fn View.run(self, at: Size) -> [u8] {
 // Returns the first offset in `from..to` whose byte hasn't been seen.
 pub fn View.first_gap(self, from: Size, to: Size) -> Size? {
   claim if result is some(gap) { from <= gap < to and @byte(gap) is none }
-  claim if result is none {
-    every at in from..to { @byte(at) is not none }
-  }
+  claim (result is none) == @has_all(from, to)
 
   for at in from..to {
     if @get(at) is none { return at }
@@ -60,6 +58,10 @@ pub spec fn View.byte(self, at: Int) -> u8? {
     :whole(bytes) => bytes.get(at)
     :partial(sample) => sample.byte(at)
   }
+}
+
+pub spec fn View.has_all(self, from: Int, to: Int) -> Bool {
+  every at in from..to { @byte(at) is not none }
 }
 
 // Whether this view knows all that an earlier one did. A whole file extends each sample of it.
