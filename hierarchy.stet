@@ -34,8 +34,19 @@ pub data Entry {
 // Returns an entry for each signature. Parents come before their subtypes, and types of the same
 // depth, which are the only ones that can tie, stay in the order in which they were listed.
 pub fn arrange(signatures: [Signature]) -> List<Entry> fails InvalidTable {
+  claim if succeeds { is_arranged(result) }
+  claim if succeeds {
+    is_permutation(result.map(entry => entry.signature), signatures)
+  }
+
   var entries = List<Entry>(), placed = Map<Text, Size>()
-  for signature in parents_first(signatures) {
+  ordered = parents_first(signatures)
+  for position, signature in ordered {
+    invariant is_arranged(entries) and entries.map(entry => entry.signature) == ordered[..position]
+    invariant every name, index in placed {
+      index < entries.size and entries[index].signature.name == name
+    }
+
     parent = signature.parent.map(name => placed.get(name) else panic("a parent came too late"))
     var rank = if parent is some(index) { copy entries[index].rank } else { List<Int>() }
     rank.push(signature.priority)
@@ -46,7 +57,27 @@ pub fn arrange(signatures: [Signature]) -> List<Entry> fails InvalidTable {
   entries
 }
 
+// Returns the indexes of a type's ancestors, from the root down, and then its own.
+pub fn lineage(entries: [Entry], index: Size) -> List<Size> {
+  proved require is_arranged(entries) and index < entries.size
+  claim result == line(entries, index)
+
+  var upward: List<Size> = [index], current = index
+  while entries[current].parent is some(parent) {
+    invariant current < entries.size and upward.size > 0 and upward[upward.size - 1] == current
+    invariant line(entries, index) == line(entries, current) + upward[..upward.size - 1].reversed()
+    decreases current
+
+    upward.push(parent)
+    current = parent
+  }
+
+  upward.reversed()
+}
+
 fn parents_first(signatures: [Signature]) -> List<Signature> fails InvalidTable {
+  claim if succeeds { is_permutation(result, signatures) }
+
   var by_name = Map<Text, Size>()
   for index, signature in signatures {
     if by_name.has(signature.name) { fail :duplicate_name(signature.name) }
@@ -68,4 +99,34 @@ fn depth(start: Signature, signatures: [Signature], by_name: Map<Text, Size>) ->
 
   // A walk with as many steps as there are types has entered a cycle, so this type is on it.
   fail :parent_cycle(current.name)
+}
+
+// The claims are written in terms of these definitions.
+
+// Each entry comes after the parent that its signature names, and adds its priority to that rank.
+pub spec fn is_arranged(entries: [Entry]) -> Bool {
+  every index, entry in entries {
+    if entry.parent is some(parent) {
+      parent < index
+        and entry.signature.parent == entries[parent].signature.name
+        and entry.rank == entries[parent].rank + [entry.signature.priority]
+    } else {
+      entry.signature.parent is none and entry.rank == [entry.signature.priority]
+    }
+  }
+}
+
+// A type's ancestors, from the root down, and then the type itself.
+pub spec fn line(entries: [Entry], index: Int) -> [Int] {
+  decreases max(0, index)
+  claim result.size > 0 and result[result.size - 1] == index
+  claim if index >= 0 {
+    every member in result { 0 <= member <= index }
+  }
+
+  if entries.get(index)?.parent is some(parent) and parent < index {
+    line(entries, parent) + [index]
+  } else {
+    [index]
+  }
 }

@@ -5,6 +5,8 @@ import glob
 // Returns the index of the list that has the longest hint for a name, so that "*.tar.gz" beats
 // "*.gz". If several have, it's the first of them, and if no hint fits, it's none.
 pub fn best_fit(hint_lists: [[Text]], path: [u8]) -> Size? {
+  claim if result is some(index) { index < hint_lists.size }
+
   name = base_name(path).lower_ascii()
   if name.is_empty() { return none }
 

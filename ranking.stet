@@ -1,7 +1,7 @@
 // Works out which types the contents favor, and which bytes could still change that. Nothing here
 // sees the file's name.
 
-import ./hierarchy { Entry }
+import ./hierarchy { Entry, is_arranged, line }
 import ./signature { Status, earlier }
 import ./view { Range, View }
 
@@ -9,8 +9,14 @@ const ruled_out = Status { alternative: none, need: none }
 
 // Returns each type's status, counting its ancestors' signatures as part of its own.
 pub fn check_types(entries: [Entry], view: View) -> List<Status> {
+  proved require is_arranged(entries)
+  claim are_statuses(result, entries, view)
+
   var statuses = List<Status>()
-  for entry in entries {
+  for index, entry in entries {
+    invariant statuses.size == index
+    invariant every done, known in statuses { is_status(known, entries, done, view) }
+
     status = if entry.parent is some(parent) {
       check_subtype(entry, statuses[parent], view)
     } else {
@@ -37,8 +43,13 @@ fn check_subtype(entry: Entry, parent: Status, view: View) -> Status {
 
 // Returns the indexes, in order, of the matching types that no other matching type outranks.
 pub fn leaders(entries: [Entry], statuses: [Status]) -> List<Size> {
+  proved require statuses.size == entries.size
+  claim are_leaders(result, entries, statuses)
+
   var best = List<Size>()
   for index, status in statuses {
+    invariant are_leaders(best, entries, statuses[..index])
+
     if status.alternative is none { continue }
     if best.first() is some(leader) {
       if entries[index].rank < entries[leader].rank { continue }
@@ -53,6 +64,15 @@ pub fn leaders(entries: [Entry], statuses: [Status]) -> List<Size> {
 
 // Returns the next range that's needed by a type that could still beat or tie with the leader.
 pub fn next_need(entries: [Entry], statuses: [Status], leader: Size?) -> Range? {
+  proved require statuses.size == entries.size and (leader else -1) < entries.size
+  claim if result is some(range) {
+    any status in statuses { status.need == range }
+  }
+
+  claim (result is none) == every index, status in statuses {
+    status.need is none or (leader is some(best) and outranks(entries, best, index))
+  }
+
   var need: Range? = none
   for index, status in statuses {
     if status.need is none { continue }
@@ -61,4 +81,98 @@ pub fn next_need(entries: [Entry], statuses: [Status], leader: Size?) -> Range? 
   }
 
   need
+}
+
+// The claims are written in terms of these definitions.
+
+// A type matches if its own signature does, and so does each of its ancestors'.
+pub spec fn type_matches(entries: [Entry], index: Int, view: View) -> Bool {
+  every member in line(entries, index) {
+    entries.get(member) is some(entry) and entry.signature.first_pass(view) is not none
+  }
+}
+
+// A type is open while one of those signatures is unsettled, unless another is ruled out.
+pub spec fn is_open(entries: [Entry], index: Int, view: View) -> Bool {
+  not is_ruled_out(entries, index, view) and not is_settled(entries, index, view)
+}
+
+pub spec fn is_settled(entries: [Entry], index: Int, view: View) -> Bool {
+  every member in line(entries, index) {
+    entries.get(member) is some(entry) and entry.signature.is_settled(view)
+  }
+}
+
+spec fn is_ruled_out(entries: [Entry], index: Int, view: View) -> Bool {
+  any member in line(entries, index) {
+    entries.get(member) is some(entry)
+      and entry.signature.is_settled(view)
+      and entry.signature.first_pass(view) is none
+  }
+}
+
+// A leader is a type that matches, and that no matching type outranks.
+pub spec fn is_leader(entries: [Entry], index: Int, view: View) -> Bool {
+  0 <= index < entries.size
+    and type_matches(entries, index, view)
+    and not is_beaten(entries, index, view)
+}
+
+// Whether every type that's still open has already been beaten.
+pub spec fn is_decided(entries: [Entry], view: View) -> Bool {
+  every index in 0..entries.size {
+    not is_open(entries, index, view) or is_beaten(entries, index, view)
+  }
+}
+
+spec fn is_beaten(entries: [Entry], index: Int, view: View) -> Bool {
+  any other in 0..entries.size {
+    type_matches(entries, other, view) and outranks(entries, other, index)
+  }
+}
+
+pub spec fn outranks(entries: [Entry], higher: Int, lower: Int) -> Bool {
+  entries.get(higher) is some(a) and entries.get(lower) is some(b) and b.rank < a.rank
+}
+
+pub spec fn are_statuses(statuses: [Status], entries: [Entry], view: View) -> Bool {
+  statuses.size == entries.size
+    and every index, status in statuses { is_status(status, entries, index, view) }
+}
+
+spec fn is_status(status: Status, entries: [Entry], index: Int, view: View) -> Bool {
+  entry = entries.get(index) else return false
+  passed = if type_matches(entries, index, view) { entry.signature.first_pass(view) } else { none }
+  status.alternative == passed
+    and (status.need is not none) == is_open(entries, index, view)
+    and if status.need is some(range) { view.lacks(range) } else { true }
+}
+
+pub spec fn are_leaders(leaders: [Size], entries: [Entry], statuses: [Status]) -> Bool {
+  (every i in 0..leaders.size {
+    every j in 0..i { leaders[j] < leaders[i] }
+  })
+    and (every index in leaders {
+      index < statuses.size and statuses[index].alternative is not none
+    })
+    and (every index in leaders { entries.get(index)?.rank == entries.get(leaders[0])?.rank })
+    and every index, status in statuses {
+      status.alternative is none
+        or leaders.has(index)
+        or (leaders.size > 0 and outranks(entries, leaders[0], index))
+    }
+}
+
+// To know whether a type is beaten, it's enough to compare it with the first leader.
+pub proof fn leaders_are_right(leaders: [Size], entries: [Entry], statuses: [Status], view: View) {
+  require are_statuses(statuses, entries, view), are_leaders(leaders, entries, statuses)
+  claim every index in 0..entries.size {
+    is_beaten(entries, index, view) == (leaders.size > 0 and outranks(entries, leaders[0], index))
+  }
+
+  claim every index in 0..entries.size { leaders.has(index) == is_leader(entries, index, view) }
+
+  prove every index, status in statuses {
+    type_matches(entries, index, view) == (status.alternative is not none)
+  }
 }

@@ -1,6 +1,6 @@
 // Says how to recognize one type, and how far some data bears that out.
 
-import ./byte_test { Test }
+import ./byte_test { Test, answer_lasts }
 import ./view { Range, View }
 
 pub data Signature {
@@ -36,8 +36,16 @@ pub data Evidence {
 pub data Status { alternative: Size?, need: Range? }
 
 internal fn Signature.check(self, view: View) -> Status {
+  claim result.alternative == @first_pass(view)
+  claim (result.need is none) == @is_settled(view)
+  claim if result.need is some(range) { view.lacks(range) }
+
   var need: Range? = none
   for alternative, tests in @any_of {
+    invariant every before in @any_of[..alternative] { not all_pass(before, view) }
+    invariant (need is none) == every before in @any_of[..alternative] { one_fails(before, view) }
+    invariant if need is some(range) { view.lacks(range) }
+
     match check_all(tests, view) {
       :passed => return Status { alternative, need }
       :failed => {}
@@ -50,6 +58,9 @@ internal fn Signature.check(self, view: View) -> Status {
 
 // The tests are run again here, so that `check` allocates nothing for the types that lose.
 internal fn Signature.evidence(self, view: View, alternative: Size) -> Evidence {
+  proved require @first_pass(view) == alternative
+  claim @is_shown_by(result, view)
+
   var ranges = List<Range>()
   for byte_test in @any_of[alternative] {
     :found(at) = byte_test.check(view) else panic("evidence was wanted of a test that didn't pass")
@@ -63,6 +74,10 @@ type Progress = passed | failed | needs(Range)
 
 // A test that fails settles the matter, even if an earlier one is still waiting for bytes.
 fn check_all(tests: [Test], view: View) -> Progress {
+  claim (result == :passed) == all_pass(tests, view)
+  claim (result == :failed) == one_fails(tests, view)
+  claim if result is :needs(range) { view.lacks(range) }
+
   var need: Range? = none
   for byte_test in tests {
     match byte_test.check(view) {
@@ -78,7 +93,80 @@ fn check_all(tests: [Test], view: View) -> Progress {
 // Chooses which of two requests to make first. The lower offset goes first, so that reading moves
 // forward and begins with the header, which rules out the most. After that, the larger one does.
 pub fn earlier(first: Range?, second: Range?) -> Range? {
+  claim result == first or result == second
+  claim (result is none) == (first is none and second is none)
+
   a = first else return second
   b = second else return first
   if b.at < a.at or (b.at == a.at and b.size > a.size) { b } else { a }
+}
+
+// The claims are written in terms of these definitions.
+
+spec fn all_pass(tests: [Test], view: View) -> Bool {
+  every byte_test in tests { byte_test.answer(view) is :at(_) }
+}
+
+spec fn one_fails(tests: [Test], view: View) -> Bool {
+  any byte_test in tests { byte_test.answer(view) == :nowhere }
+}
+
+// The first alternative whose tests have all passed. The signature matches if there is one.
+internal spec fn Signature.first_pass(self, view: View) -> Int? {
+  @any_of.find_where(tests => all_pass(tests, view))
+}
+
+// Whether every alternative has failed, up to the first that has passed.
+internal spec fn Signature.is_settled(self, view: View) -> Bool {
+  every index in 0..(@first_pass(view) else @any_of.size) { one_fails(@any_of[index], view) }
+}
+
+// Whether some evidence names this signature, its first alternative that passed, and the first
+// place at which each of that alternative's tests did.
+internal spec fn Signature.is_shown_by(self, evidence: Evidence, view: View) -> Bool {
+  if evidence.name != @name or @first_pass(view) != evidence.alternative { return false }
+  tests = @any_of[evidence.alternative]
+  evidence.ranges.size == tests.size and every index, range in evidence.ranges {
+    tests[index].answer(view) == :at(range.at) and range.size == tests[index].size()
+  }
+}
+
+// A signature that matches goes on matching, and one that's settled stays just as it is.
+pub proof fn signature_lasts(signature: Signature, earlier: View, later: View) {
+  require later.extends(earlier)
+  claim if signature.first_pass(earlier) is not none { signature.first_pass(later) is not none }
+  claim if signature.is_settled(earlier) {
+    signature.is_settled(later) and signature.first_pass(later) == signature.first_pass(earlier)
+  }
+
+  prove every tests in signature.any_of {
+    (not all_pass(tests, earlier) or all_pass(tests, later))
+      and (not one_fails(tests, earlier) or one_fails(tests, later))
+  } by {
+    tests_last(tests, earlier, later)
+  }
+}
+
+pub proof fn evidence_lasts(
+  signature: Signature,
+  earlier: View,
+  later: View,
+  before: Evidence,
+  after: Evidence,
+) {
+  require later.extends(earlier), signature.is_settled(earlier)
+  require signature.is_shown_by(before, earlier), signature.is_shown_by(after, later)
+  claim before == after
+
+  signature_lasts(signature, earlier, later)
+  tests_last(signature.any_of[before.alternative], earlier, later)
+}
+
+proof fn tests_last(tests: [Test], earlier: View, later: View) {
+  require later.extends(earlier)
+  claim every byte_test in tests {
+    byte_test.answer(earlier) == :open or byte_test.answer(later) == byte_test.answer(earlier)
+  } by {
+    answer_lasts(byte_test, earlier, later)
+  }
 }
