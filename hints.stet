@@ -1,26 +1,14 @@
-// Compares a file's name with the hints of types that tie.
+// Compares a file's name with a type's hints.
 
 import glob
 
-// Returns the index of the list that has the longest hint for a name, so that "*.tar.gz" beats
-// "*.gz". If several have, it's the first of them, and if no hint fits, it's none.
-pub fn best_fit(hint_lists: [[Text]], path: [u8]) -> Size? {
-  claim if result is some(index) { index < hint_lists.size }
-
+// Returns the size of the longest hint that matches a name, or none if no hint does. It's a measure
+// of how well the name fits, by which "*.tar.gz" beats "*.gz".
+pub fn longest_match(hints: [Text], path: [u8]) -> Size? {
   name = base_name(path).lower_ascii()
   if name.is_empty() { return none }
 
-  var best: Size? = none, longest = 0
-  for index, hints in hint_lists {
-    for hint in hints {
-      if hint.size > longest and glob.matches_wildcard(hint.lower_ascii(), name) {
-        best = index
-        longest = hint.size
-      }
-    }
-  }
-
-  best
+  hints.filter(hint => glob.matches_wildcard(hint.lower_ascii(), name)).map(hint => hint.size).max()
 }
 
 // Uploads can come with either kind of separator, whatever system this runs on.

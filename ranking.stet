@@ -118,6 +118,10 @@ pub spec fn is_leader(entries: [Entry], index: Int, view: View) -> Bool {
     and not is_beaten(entries, index, view)
 }
 
+pub spec fn all_leaders(entries: [Entry], view: View) -> [Int] {
+  range_list(0, entries.size).filter(index => is_leader(entries, index, view))
+}
+
 // Whether every type that's still open has already been beaten.
 pub spec fn is_decided(entries: [Entry], view: View) -> Bool {
   every index in 0..entries.size {
@@ -170,9 +174,19 @@ pub proof fn leaders_are_right(leaders: [Size], entries: [Entry], statuses: [Sta
     is_beaten(entries, index, view) == (leaders.size > 0 and outranks(entries, leaders[0], index))
   }
 
-  claim every index in 0..entries.size { leaders.has(index) == is_leader(entries, index, view) }
+  claim leaders == all_leaders(entries, view)
 
   prove every index, status in statuses {
     type_matches(entries, index, view) == (status.alternative is not none)
   }
+
+  prove every index in 0..entries.size { leaders.has(index) == is_leader(entries, index, view) }
+
+  spec all = all_leaders(entries, view)
+  prove every index in leaders { all.has(index) } by {
+    prove range_list(0, entries.size)[index] == index
+  }
+
+  prove every index in all { leaders.has(index) }
+  same_members_sorted(leaders, all, (a, b) => a < b)
 }

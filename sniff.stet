@@ -59,21 +59,21 @@ pub fn Sniffer.new(signatures: [Signature]) -> Sniffer fails InvalidTable {
 
 // Identifies data from the parts that have been seen so far.
 pub fn Sniffer.sniff(self, seen: Sample, file_name: [u8] = []) -> Verdict {
-  claim @is_verdict(result, :partial(seen))
+  claim @is_verdict(result, :partial(seen), file_name)
 
   @judge(:partial(seen), file_name)
 }
 
 // Identifies complete data, without copying it. For the first part of some data, use `sniff`.
 pub fn Sniffer.identify(self, bytes: [u8], file_name: [u8] = []) -> Match? {
-  claim @is_best(result, :whole(bytes))
+  claim @is_best(result, :whole(bytes), file_name)
 
   :final(best) = @judge(:whole(bytes), file_name) else panic("complete data left a verdict open")
   best
 }
 
 fn Sniffer.judge(self, data: View, file_name: [u8]) -> Verdict {
-  claim @is_verdict(result, data)
+  claim @is_verdict(result, data, file_name)
 
   statuses = ranking.check_types(@entries, data)
   leaders = ranking.leaders(@entries, statuses)
@@ -87,29 +87,56 @@ fn Sniffer.judge(self, data: View, file_name: [u8]) -> Verdict {
 }
 
 fn Sniffer.report(self, data: View, statuses: [Status], leaders: [Size], file_name: [u8]) -> Match {
-  proved require are_statuses(statuses, @entries, data) and leaders.size > 0
-  proved require every leader in leaders { is_leader(@entries, leader, data) }
-  claim @is_best(result, data)
+  require not leaders.is_empty()
+  proved require are_statuses(statuses, @entries, data) and are_leaders(leaders, @entries, statuses)
+  claim @is_best(result, data, file_name)
 
+  proof ranking.leaders_are_right(leaders, @entries, statuses, data)
   (winner, chosen_by) = @settle_tie(leaders, file_name)
   rivals = leaders.filter(index => index != winner)
-  Match {
+  found = Match {
     name: @entries[winner].signature.name,
     evidence: @evidence(data, statuses, winner),
     tied_with: rivals.map(index => @entries[index].signature.name),
     chosen_by,
   }
+
+  spec all = ranking.all_leaders(@entries, data)
+  prove @is_choice(winner, chosen_by, all, file_name)
+  prove rivals == all.filter(index => index != winner)
+  prove found.tied_with == all.filter(index => index != winner).map(index => @name_of(index))
+  prove @reports(found, winner, data, file_name)
+  found
 }
 
 // This is the only use of the file's name.
 fn Sniffer.settle_tie(self, leaders: [Size], file_name: [u8]) -> (Size, Basis) {
   require not leaders.is_empty()
-  claim leaders.has(result.0)
+  proved require leaders.strictly_sorted((a, b) => a < b)
+    and every index in leaders { index < @entries.size }
+  claim @is_choice(result.0, result.1, leaders, file_name)
 
   if leaders.size == 1 { return (leaders[0], :contents) }
-  hint_lists = leaders.map(index => @entries[index].signature.hints[..])
-  fit = hints.best_fit(hint_lists, file_name) else return (leaders[0], :listing_order)
-  (leaders[fit], :file_name)
+  var winner = leaders[0], best_fit = 0
+  for done, index in leaders {
+    invariant leaders.has(winner)
+      and (if done == 0 {
+        best_fit == 0 and winner == leaders[0]
+      } else {
+        best_fit == @fit(winner, file_name) and winner <= leaders[done - 1]
+      })
+
+    invariant every other in leaders[..done] {
+      @fit(other, file_name) < best_fit or (@fit(other, file_name) == best_fit and winner <= other)
+    }
+
+    if hints.longest_match(@entries[index].signature.hints, file_name) is some(fit)
+        and fit > best_fit {
+      (winner, best_fit) = (index, fit)
+    }
+  }
+
+  (winner, if best_fit > 0 { :file_name } else { :listing_order })
 }
 
 fn Sniffer.evidence(self, data: View, statuses: [Status], winner: Size) -> List<Evidence> {
@@ -125,25 +152,55 @@ fn Sniffer.evidence(self, data: View, statuses: [Status], winner: Size) -> List<
 
 // The claims are written in terms of these definitions, and those in ranking.stet.
 
-spec fn Sniffer.is_verdict(self, verdict: Verdict, data: View) -> Bool {
+spec fn Sniffer.is_verdict(self, verdict: Verdict, data: View, file_name: [u8]) -> Bool {
   match verdict {
-    :final(best) => @is_best(best, data) and is_decided(@entries, data)
+    :final(best) => @is_best(best, data, file_name) and is_decided(@entries, data)
     :needs(range, best) =>
-      @is_best(best, data) and not is_decided(@entries, data) and data.lacks(range)
+      @is_best(best, data, file_name) and not is_decided(@entries, data) and data.lacks(range)
   }
 }
 
-spec fn Sniffer.is_best(self, best: Match?, data: View) -> Bool {
+// There's a match whenever some type matches, and it reports one of the leaders.
+spec fn Sniffer.is_best(self, best: Match?, data: View, file_name: [u8]) -> Bool {
   if best is some(found) {
-    any index, entry in @entries {
-      entry.signature.name == found.name
-        and is_leader(@entries, index, data)
-        and @is_evidence(found.evidence, index, data)
-    }
+    any winner in 0..@entries.size { @reports(found, winner, data, file_name) }
   } else {
     every index in 0..@entries.size { not type_matches(@entries, index, data) }
   }
 }
+
+spec fn Sniffer.reports(self, found: Match, winner: Int, data: View, file_name: [u8]) -> Bool {
+  leaders = ranking.all_leaders(@entries, data)
+  @is_choice(winner, found.chosen_by, leaders, file_name)
+    and found.name == @name_of(winner)
+    and found.tied_with == leaders.filter(index => index != winner).map(index => @name_of(index))
+    and @is_evidence(found.evidence, winner, data)
+}
+
+// The winner is the first of the leaders whose hints fit the name best.
+spec fn Sniffer.is_choice(
+  self,
+  winner: Int,
+  basis: Basis,
+  leaders: [Int],
+  file_name: [u8],
+) -> Bool {
+  fit = @fit(winner, file_name)
+  leaders.has(winner)
+    and (every other in leaders {
+      @fit(other, file_name) < fit or (@fit(other, file_name) == fit and winner <= other)
+    })
+    and basis
+      == if leaders.size == 1 { :contents } else if fit > 0 { :file_name } else { :listing_order }
+}
+
+spec fn Sniffer.fit(self, index: Int, file_name: [u8]) -> Int {
+  entry = @entries.get(index) else return 0
+  if file_name.size > 1 << 48 { return 0 }
+  hints.longest_match(entry.signature.hints, file_name) else 0
+}
+
+spec fn Sniffer.name_of(self, index: Int) -> Str { @entries.get(index)?.signature.name else "" }
 
 spec fn Sniffer.is_evidence(self, evidence: [Evidence], index: Int, data: View) -> Bool {
   members = line(@entries, index)

@@ -104,3 +104,14 @@ test "a hint can't choose a type that's ruled out, less specific or of lower pri
 
 expect office().identify("PNG", "a.png")?.chosen_by == :contents
 expect office().identify("???", "a.png") is none
+
+test "the longest hint wins a tie, and then the type that was listed first" {
+  sniffer = Sniffer([
+    Signature { name: "other", any_of: [[]] },
+    Signature { name: "gzip", any_of: [[]], hints: ["*.gz"] },
+    Signature { name: "tarball", any_of: [[]], hints: ["*.gz", "*.tar.gz"] },
+  ])
+
+  expect sniffer.identify("", "a.tar.gz")?.name == "tarball"
+  expect sniffer.identify("", "a.gz")?.name == "gzip"
+}
