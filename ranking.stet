@@ -2,7 +2,7 @@
 // sees the file's name.
 
 import ./hierarchy { Entry, is_arranged, line }
-import ./signature { Status, earlier }
+import ./signature { Status, earlier, signature_lasts }
 import ./view { Range, View }
 
 const ruled_out = Status { alternative: none, need: none }
@@ -189,4 +189,53 @@ pub proof fn leaders_are_right(leaders: [Size], entries: [Entry], statuses: [Sta
 
   prove every index in all { leaders.has(index) }
   same_members_sorted(leaders, all, (a, b) => a < b)
+}
+
+// Once a view is decided, more bytes leave it decided, with the same leaders.
+pub proof fn decision_lasts(entries: [Entry], before: View, after: View) {
+  require after.extends(before), is_decided(entries, before)
+  claim is_decided(entries, after)
+  claim every index in 0..entries.size {
+    is_leader(entries, index, after) == is_leader(entries, index, before)
+  }
+
+  prove every index in 0..entries.size { type_lasts(entries, index, before, after) } by {
+    type_does_last(entries, index, before, after)
+  }
+
+  prove every index in 0..entries.size {
+    is_beaten(entries, index, after) == is_beaten(entries, index, before)
+  } by {
+    prove every other in 0..entries.size {
+      if type_matches(entries, other, after) and outranks(entries, other, index) {
+        is_beaten(entries, index, before)
+      }
+    } by {
+      prove type_matches(entries, other, before) or is_beaten(entries, other, before)
+      prove every top in 0..entries.size {
+        if outranks(entries, top, other) { outranks(entries, top, index) }
+      }
+    }
+  }
+}
+
+spec fn type_lasts(entries: [Entry], index: Int, before: View, after: View) -> Bool {
+  (not type_matches(entries, index, before) or type_matches(entries, index, after))
+    and (is_open(entries, index, before)
+      or (not is_open(entries, index, after)
+        and type_matches(entries, index, after) == type_matches(entries, index, before)))
+}
+
+proof fn type_does_last(entries: [Entry], index: Int, before: View, after: View) {
+  require after.extends(before)
+  claim type_lasts(entries, index, before, after)
+
+  prove every entry in entries {
+    (entry.signature.first_pass(before) is none or entry.signature.first_pass(after) is not none)
+      and (not entry.signature.is_settled(before)
+        or (entry.signature.is_settled(after)
+          and entry.signature.first_pass(after) == entry.signature.first_pass(before)))
+  } by {
+    signature_lasts(entry.signature, before, after)
+  }
 }

@@ -2,6 +2,8 @@
 
 pub module
 
+part proofs/sniff
+
 import ./byte_test
 import ./hierarchy { Entry, is_arranged, line }
 import ./hints
@@ -170,6 +172,8 @@ spec fn Sniffer.is_best(self, best: Match?, data: View, file_name: [u8]) -> Bool
 }
 
 spec fn Sniffer.reports(self, found: Match, winner: Int, data: View, file_name: [u8]) -> Bool {
+  opaque
+
   leaders = ranking.all_leaders(@entries, data)
   @is_choice(winner, found.chosen_by, leaders, file_name)
     and found.name == @name_of(winner)

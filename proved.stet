@@ -1,0 +1,73 @@
+// The laws that take several calls to state. Each function makes the real calls, and is proved to
+// return true for all arguments. The package's users can't import this file.
+
+import ./sniff { Sample, Sniffer }
+import ./view { View }
+
+// Every way in which a caller can change a sample.
+pub type Arrival = add(Size, List<u8>) | push(List<u8>) | end_at(Size) | finish
+
+fn apply(edit seen: Sample, arrival: Arrival) {
+  claim View.partial(seen).extends(:partial(old seen))
+
+  match arrival {
+    :add(at, bytes) => seen.add(at, bytes)
+    :push(bytes) => seen.push(bytes)
+    :end_at(end) => seen.end_at(end)
+    :finish => seen.finish()
+  }
+}
+
+// A final verdict never changes, whatever arrives later, and whether or not the sample accepts it.
+pub fn final_verdict_lasts(
+  sniffer: Sniffer,
+  before: Sample,
+  arrivals: [Arrival],
+  name: [u8],
+) -> Bool {
+  claim result
+
+  var after = copy before
+  for arrival in arrivals {
+    invariant View.partial(after).extends(:partial(before))
+
+    apply(edit after, arrival) catch _ {}
+  }
+
+  first = sniffer.sniff(before, name)
+  second = sniffer.sniff(after, name)
+  proof sniff.verdict_lasts(sniffer, :partial(before), :partial(after), name, first, second)
+  first is :needs(_, _) or second == first
+}
+
+// A final verdict is the answer for any whole file that the sample could have come from.
+pub fn final_verdict_is_right(sniffer: Sniffer, seen: Sample, file: [u8], name: [u8]) -> Bool {
+  proved require View.whole(file).extends(:partial(seen))
+  claim result
+
+  verdict = sniffer.sniff(seen, name)
+  best = sniffer.identify(file, name)
+  proof sniff.final_is_best(sniffer, :partial(seen), :whole(file), name, verdict, best)
+  verdict is :needs(_, _) or verdict == :final(best)
+}
+
+// A sample that has every byte gets a final verdict.
+pub fn complete_data_is_final(sniffer: Sniffer, seen: Sample, name: [u8]) -> Bool {
+  proved require every at in 0..seen.end { seen.byte(at) is not none }
+  claim result
+
+  sniffer.sniff(seen, name) is :final(_)
+}
+
+// Under another name, data can only be reported as a type that it had tied with.
+pub fn name_only_settles_ties(sniffer: Sniffer, file: [u8], name: [u8], other_name: [u8]) -> Bool {
+  claim result
+
+  first = sniffer.identify(file, name)
+  second = sniffer.identify(file, other_name)
+  if first is some(a) and second is some(b) {
+    b.name == a.name or a.tied_with.has(b.name)
+  } else {
+    first is none and second is none
+  }
+}
