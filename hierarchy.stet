@@ -91,6 +91,8 @@ fn parents_first(signatures: [Signature]) -> List<Signature> fails InvalidTable 
 // Returns how many ancestors a type has.
 fn depth(start: Signature, signatures: [Signature], by_name: Map<Text, Size>) -> Size
     fails InvalidTable {
+  proved require every _, index in by_name { index < signatures.size }
+
   var current: read Signature = start
   for count in 0..signatures.size {
     parent = current.parent else return count
@@ -128,5 +130,16 @@ pub spec fn line(entries: [Entry], index: Int) -> [Int] {
     line(entries, parent) + [index]
   } else {
     [index]
+  }
+}
+
+// The ancestors of a type's ancestor are its own too.
+pub proof fn ancestors_share_line(entries: [Entry], index: Int, member: Int) {
+  require line(entries, index).has(member)
+  decreases max(0, index)
+  claim line(entries, member).is_prefix_of(line(entries, index))
+
+  if member != index and entries.get(index)?.parent is some(parent) and parent < index {
+    ancestors_share_line(entries, parent, member)
   }
 }

@@ -2,6 +2,8 @@
 
 pub module
 
+must only panic explicitly
+
 part proofs/sniff
 
 import ./byte_test
@@ -62,6 +64,8 @@ pub fn Sniffer.new(signatures: [Signature]) -> Sniffer fails InvalidTable {
 // Identifies data from the parts that have been seen so far.
 pub fn Sniffer.sniff(self, seen: Sample, file_name: [u8] = []) -> Verdict {
   claim @is_verdict(result, :partial(seen), file_name)
+  claim never panics
+  claim terminates
 
   @judge(:partial(seen), file_name)
 }
@@ -69,6 +73,8 @@ pub fn Sniffer.sniff(self, seen: Sample, file_name: [u8] = []) -> Verdict {
 // Identifies complete data, without copying it. For the first part of some data, use `sniff`.
 pub fn Sniffer.identify(self, bytes: [u8], file_name: [u8] = []) -> Match? {
   claim @is_best(result, :whole(bytes), file_name)
+  claim never panics
+  claim terminates
 
   :final(best) = @judge(:whole(bytes), file_name) else panic("complete data left a verdict open")
   best
@@ -145,6 +151,10 @@ fn Sniffer.evidence(self, data: View, statuses: [Status], winner: Size) -> List<
   proved require are_statuses(statuses, @entries, data)
   proved require winner < @entries.size and type_matches(@entries, winner, data)
   claim @is_evidence(result, winner, data)
+
+  prove every member in line(@entries, winner) { type_matches(@entries, member, data) } by {
+    hierarchy.ancestors_share_line(@entries, winner, member)
+  }
 
   hierarchy.lineage(@entries, winner).map(index => {
     alternative = statuses[index].alternative else panic("a type matched without its parent")
