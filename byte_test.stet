@@ -27,6 +27,9 @@ pub fn Test.new(
   window: Size? = none,
   via: [Pointer] = [],
 ) -> Test fails InvalidTest {
+  claim succeeds
+    == (0 < bytes.size <= (window else bytes.size) and (mask.is_empty() or mask.size == bytes.size))
+
   if bytes.is_empty() { fail :no_bytes }
   if not mask.is_empty() and mask.size != bytes.size { fail :wrong_mask_size }
   if window is some(size) and size < bytes.size { fail :window_too_small }

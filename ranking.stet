@@ -167,6 +167,15 @@ pub spec fn are_leaders(leaders: [Size], entries: [Entry], statuses: [Status]) -
     }
 }
 
+// Whatever the priorities are, a leader's parent matches, and none of its subtypes does.
+pub proof fn leader_is_most_specific(entries: [Entry], index: Size, view: View) {
+  require is_arranged(entries), is_leader(entries, index, view)
+  claim if entries[index].parent is some(parent) { type_matches(entries, parent, view) }
+  claim every other, entry in entries {
+    if entry.parent == index { not type_matches(entries, other, view) }
+  }
+}
+
 // To know whether a type is beaten, it's enough to compare it with the first leader.
 pub proof fn leaders_are_right(leaders: [Size], entries: [Entry], statuses: [Status], view: View) {
   require are_statuses(statuses, entries, view), are_leaders(leaders, entries, statuses)
