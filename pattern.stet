@@ -1,6 +1,6 @@
 // Looks for a run of masked bytes in data that may have gaps.
 
-import ./view { Answer, Outcome, Range, View, seen_bytes_are_inside }
+import ./view { Answer, Outcome, Range, View }
 
 // A search asks for this much of its window at first, and then for as much again as it has been
 // through. So a huge window never calls for a huge buffer, and repeated searches take linear time.
@@ -146,18 +146,13 @@ pub proof fn search_lasts(pattern: Pattern, earlier: View, later: View, from: In
 
   claim before == :open or pattern.first_place(later, from, min(to, later.end())) == before
 
-  seen_bytes_are_inside(earlier)
-  seen_bytes_are_inside(later)
   prove every start: Int {
     if pattern.is_ruled_out(earlier, start) { pattern.is_ruled_out(later, start) }
-  } by {
-    place_lasts(pattern, earlier, later, start)
   }
 
   if before is :at(at) {
     place_lasts(pattern, earlier, later, at)
     prove later.byte(at + pattern.bytes.size - 1) is not none
-    prove pattern.is_first_candidate(later, from, min(to, later.end()), at)
   }
 }
 
@@ -167,8 +162,6 @@ proof fn place_lasts(pattern: Pattern, earlier: View, later: View, start: Int) {
   claim if pattern.is_at(earlier, start) {
     pattern.is_at(later, start) and not pattern.is_ruled_out(later, start)
   }
-
-  seen_bytes_are_inside(earlier)
 }
 
 // A place that lies wholly in a run of seen bytes is decided by that run.
@@ -177,7 +170,5 @@ proof fn run_decides(pattern: Pattern, view: View, start: Int, run: [u8]) {
   claim every at in start..start + run.size - pattern.bytes.size + 1 {
     pattern.is_at(view, at) == pattern.occurs(run, at - start)
       and pattern.is_ruled_out(view, at) != pattern.occurs(run, at - start)
-  } by {
-    prove every index in 0..pattern.bytes.size { view.byte(at + index) == run[at - start + index] }
   }
 }

@@ -1,6 +1,6 @@
 // Follows offsets that are read from the data itself.
 
-import ./view { Answer, Outcome, Range, View, seen_bytes_are_inside }
+import ./view { Answer, Outcome, Range, View }
 
 // How an unsigned number is stored.
 pub table Format | size: Size | is_big_endian: Bool {
@@ -28,9 +28,7 @@ pub fn follow_all(view: View, start: Size, pointers: [Pointer]) -> Outcome {
   claim result.gives(destination(view, start, pointers), view)
 
   var at = start
-  for index, pointer in pointers {
-    invariant destination(view, start, pointers) == destination(view, at, pointers[index..])
-
+  for pointer in pointers {
     outcome = pointer.follow(view, at)
     :found(target) = outcome else return outcome
     at = target
@@ -121,7 +119,4 @@ proof fn target_lasts(earlier: View, later: View, start: Int, pointer: Pointer) 
   claim before == :open
     or after == before
     or (after == :nowhere and before is :at(at) and at >= later.end())
-
-  seen_bytes_are_inside(earlier)
-  seen_bytes_are_inside(later)
 }

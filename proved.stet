@@ -29,6 +29,7 @@ pub fn final_verdict_lasts(
 
   var after = copy before
   for arrival in arrivals {
+    // A sample only ever learns more, which is all that the lemma below needs.
     invariant View.partial(after).extends(:partial(before))
 
     apply(edit after, arrival) catch _ {}

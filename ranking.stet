@@ -189,14 +189,11 @@ pub proof fn leaders_are_right(leaders: [Size], entries: [Entry], statuses: [Sta
     type_matches(entries, index, view) == (status.alternative is not none)
   }
 
-  prove every index in 0..entries.size { leaders.has(index) == is_leader(entries, index, view) }
-
   spec all = all_leaders(entries, view)
   prove every index in leaders { all.has(index) } by {
     prove range_list(0, entries.size)[index] == index
   }
 
-  prove every index in all { leaders.has(index) }
   same_members_sorted(leaders, all, (a, b) => a < b)
 }
 

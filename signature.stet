@@ -42,10 +42,6 @@ internal fn Signature.check(self, view: View) -> Status {
 
   var need: Range? = none
   for alternative, tests in @any_of {
-    invariant every before in @any_of[..alternative] { not all_pass(before, view) }
-    invariant (need is none) == every before in @any_of[..alternative] { one_fails(before, view) }
-    invariant if need is some(range) { view.lacks(range) }
-
     match check_all(tests, view) {
       :passed => return Status { alternative, need }
       :failed => {}

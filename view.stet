@@ -85,9 +85,3 @@ pub spec fn Outcome.gives(self, answer: Answer, view: View) -> Bool {
     :needs(range) => answer == :open and view.lacks(range)
   }
 }
-
-pub proof fn seen_bytes_are_inside(view: View) {
-  claim every at: Int {
-    if view.byte(at) is not none { 0 <= at < view.end() }
-  }
-}

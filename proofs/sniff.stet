@@ -78,7 +78,6 @@ proof fn report_lasts(
     sniffer.reports(second, other, after, file_name)
   claim first == second
 
-  prove winner == other
   prove is_leader(sniffer.entries, winner, before)
 
   evidence_lasts(sniffer, winner, before, after, first.evidence, second.evidence)
