@@ -21,7 +21,11 @@ pub fn sniffer() -> Sniffer {
     Signature { name: "application/x-tar", any_of: [[Test("ustar", at: 257)]], priority: 1 },
 
     // Searches have a low priority, since an archive that holds such a file would match too.
-    Signature { name: "application/pdf", any_of: [[Test("%PDF-", window: 1024)]], priority: -1 },
+    Signature {
+      name: "application/pdf",
+      any_of: [[Test("%PDF-1.", window: 1024)], [Test("%PDF-2.", window: 1024)]],
+      priority: -1,
+    },
     Signature {
       name: "text/html",
       any_of: [[Test("<HTML", mask: "\xff\xdf\xdf\xdf\xdf", window: 256)]],  // In either case.

@@ -12,8 +12,10 @@ fn zeros(count: Size) -> List<u8> { List.filled(count, u8(0)) }
 test "files are identified by what they hold" {
   expect type_of("") is none
   expect type_of("\x89PNG\r\n\x1a\n", "photo.doc") == "image/png"
+  expect type_of("\n%PDF-2.0") == "application/pdf"
+  expect type_of("Notes on what follows %PDF- in a header") is none
   expect type_of("<!doctype html>\n<Html>") == "text/html"
-  expect type_of(concat(["PK\x03\x04", zeros(26), "%PDF-"])) == "application/zip"
+  expect type_of(concat(["PK\x03\x04", zeros(26), "%PDF-1.7"])) == "application/zip"
   expect type_of(concat([zeros(0x8001), "CD001"])) == "application/x-iso9660-image"
 }
 
