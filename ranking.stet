@@ -1,7 +1,9 @@
 // Works out which types the contents favor, and which bytes could still change that. Nothing here
 // sees the file's name.
 
-import ./hierarchy { Entry, is_arranged, line }
+part proofs/ranking
+
+import ./hierarchy { Entry, ancestors_share_line, is_arranged, line }
 import ./signature { Status, earlier, signature_lasts }
 import ./view { Range, View }
 
@@ -173,75 +175,5 @@ pub proof fn leader_is_most_specific(entries: [Entry], index: Size, view: View) 
   claim if entries[index].parent is some(parent) { type_matches(entries, parent, view) }
   claim every other, entry in entries {
     if entry.parent == index { not type_matches(entries, other, view) }
-  }
-}
-
-// To know whether a type is beaten, it's enough to compare it with the first leader.
-pub proof fn leaders_are_right(leaders: [Size], entries: [Entry], statuses: [Status], view: View) {
-  require are_statuses(statuses, entries, view), are_leaders(leaders, entries, statuses)
-  claim every index in 0..entries.size {
-    is_beaten(entries, index, view) == (leaders.size > 0 and outranks(entries, leaders[0], index))
-  }
-
-  claim leaders == all_leaders(entries, view)
-
-  prove every index, status in statuses {
-    type_matches(entries, index, view) == (status.alternative is not none)
-  }
-
-  spec all = all_leaders(entries, view)
-  prove every index in leaders { all.has(index) } by {
-    prove range_list(0, entries.size)[index] == index
-  }
-
-  same_members_sorted(leaders, all, (a, b) => a < b)
-}
-
-// Once a view is decided, more bytes leave it decided, with the same leaders.
-pub proof fn decision_lasts(entries: [Entry], before: View, after: View) {
-  require after.extends(before), is_decided(entries, before)
-  claim is_decided(entries, after)
-  claim every index in 0..entries.size {
-    is_leader(entries, index, after) == is_leader(entries, index, before)
-  }
-
-  prove every index in 0..entries.size { type_lasts(entries, index, before, after) } by {
-    type_does_last(entries, index, before, after)
-  }
-
-  prove every index in 0..entries.size {
-    is_beaten(entries, index, after) == is_beaten(entries, index, before)
-  } by {
-    prove every other in 0..entries.size {
-      if type_matches(entries, other, after) and outranks(entries, other, index) {
-        is_beaten(entries, index, before)
-      }
-    } by {
-      prove type_matches(entries, other, before) or is_beaten(entries, other, before)
-      prove every top in 0..entries.size {
-        if outranks(entries, top, other) { outranks(entries, top, index) }
-      }
-    }
-  }
-}
-
-spec fn type_lasts(entries: [Entry], index: Int, before: View, after: View) -> Bool {
-  (not type_matches(entries, index, before) or type_matches(entries, index, after))
-    and (is_open(entries, index, before)
-      or (not is_open(entries, index, after)
-        and type_matches(entries, index, after) == type_matches(entries, index, before)))
-}
-
-proof fn type_does_last(entries: [Entry], index: Int, before: View, after: View) {
-  require after.extends(before)
-  claim type_lasts(entries, index, before, after)
-
-  prove every entry in entries {
-    (entry.signature.first_pass(before) is none or entry.signature.first_pass(after) is not none)
-      and (not entry.signature.is_settled(before)
-        or (entry.signature.is_settled(after)
-          and entry.signature.first_pass(after) == entry.signature.first_pass(before)))
-  } by {
-    signature_lasts(entry.signature, before, after)
   }
 }

@@ -152,14 +152,14 @@ fn Sniffer.evidence(self, data: View, statuses: [Status], winner: Size) -> List<
   proved require winner < @entries.size and type_matches(@entries, winner, data)
   claim @is_evidence(result, winner, data)
 
-  prove every member in line(@entries, winner) { type_matches(@entries, member, data) } by {
-    hierarchy.ancestors_share_line(@entries, winner, member)
+  proof ranking.line_has_passed(statuses, @entries, winner, data)
+  var evidence = List<Evidence>()
+  for index in hierarchy.lineage(@entries, winner) {
+    alternative = statuses[index].alternative else panic("a type matched without its parent")
+    evidence.push(@entries[index].signature.evidence(data, alternative))
   }
 
-  hierarchy.lineage(@entries, winner).map(index => {
-    alternative = statuses[index].alternative else panic("a type matched without its parent")
-    @entries[index].signature.evidence(data, alternative)
-  })
+  evidence
 }
 
 // The claims are written in terms of these definitions, and those in ranking.stet.
@@ -210,7 +210,7 @@ spec fn Sniffer.is_choice(
 
 spec fn Sniffer.fit(self, index: Int, file_name: [u8]) -> Int {
   entry = @entries.get(index) else return 0
-  if file_name.size > 1 << 48 { return 0 }
+  if file_name.size > 1 << 48 { return 0 }  // Only a proof's lists can be this long.
   hints.longest_match(entry.signature.hints, file_name) else 0
 }
 

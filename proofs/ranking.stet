@@ -1,0 +1,87 @@
+// Lemmas about the leaders, and why more bytes can't change them.
+
+part of ranking
+
+// To know whether a type is beaten, it's enough to compare it with the first leader.
+pub proof fn leaders_are_right(leaders: [Size], entries: [Entry], statuses: [Status], view: View) {
+  require are_statuses(statuses, entries, view), are_leaders(leaders, entries, statuses)
+  claim every index in 0..entries.size {
+    is_beaten(entries, index, view) == (leaders.size > 0 and outranks(entries, leaders[0], index))
+  }
+
+  claim leaders == all_leaders(entries, view)
+
+  prove every index, status in statuses {
+    type_matches(entries, index, view) == (status.alternative is not none)
+  }
+
+  spec all = all_leaders(entries, view)
+  prove every index in leaders { all.has(index) } by {
+    prove range_list(0, entries.size)[index] == index
+  }
+
+  same_members_sorted(leaders, all, (a, b) => a < b)
+}
+
+// Once a view is decided, more bytes leave it decided, with the same leaders.
+pub proof fn decision_lasts(entries: [Entry], before: View, after: View) {
+  require after.extends(before), is_decided(entries, before)
+  claim is_decided(entries, after)
+  claim every index in 0..entries.size {
+    is_leader(entries, index, after) == is_leader(entries, index, before)
+  }
+
+  prove every index in 0..entries.size { type_lasts(entries, index, before, after) } by {
+    type_does_last(entries, index, before, after)
+  }
+
+  prove every index in 0..entries.size {
+    is_beaten(entries, index, after) == is_beaten(entries, index, before)
+  } by {
+    prove every other in 0..entries.size {
+      if type_matches(entries, other, after) and outranks(entries, other, index) {
+        is_beaten(entries, index, before)
+      }
+    } by {
+      prove type_matches(entries, other, before) or is_beaten(entries, other, before)
+      prove every top in 0..entries.size {
+        if outranks(entries, top, other) { outranks(entries, top, index) }
+      }
+    }
+  }
+}
+
+spec fn type_lasts(entries: [Entry], index: Int, before: View, after: View) -> Bool {
+  (not type_matches(entries, index, before) or type_matches(entries, index, after))
+    and (is_open(entries, index, before)
+      or (not is_open(entries, index, after)
+        and type_matches(entries, index, after) == type_matches(entries, index, before)))
+}
+
+proof fn type_does_last(entries: [Entry], index: Int, before: View, after: View) {
+  require after.extends(before)
+  claim type_lasts(entries, index, before, after)
+
+  prove every entry in entries {
+    (entry.signature.first_pass(before) is none or entry.signature.first_pass(after) is not none)
+      and (not entry.signature.is_settled(before)
+        or (entry.signature.is_settled(after)
+          and entry.signature.first_pass(after) == entry.signature.first_pass(before)))
+  } by {
+    signature_lasts(entry.signature, before, after)
+  }
+}
+
+// If a type matches, each type in its line has a status that says which alternative passed.
+pub proof fn line_has_passed(statuses: [Status], entries: [Entry], index: Size, view: View) {
+  require are_statuses(statuses, entries, view),
+    index < entries.size,
+    type_matches(entries, index, view)
+  claim every member in line(entries, index) {
+    statuses[member].alternative is some(passed)
+      and entries[member].signature.first_pass(view) == passed
+  } by {
+    ancestors_share_line(entries, index, member)
+    prove type_matches(entries, member, view)
+  }
+}
