@@ -30,6 +30,14 @@ pub fn Test.new(
   claim succeeds
     == (0 < bytes.size <= (window else bytes.size) and (mask.is_empty() or mask.size == bytes.size))
 
+  claim if succeeds {
+    result.pattern.bytes == bytes
+      and result.pattern.mask == mask
+      and result.at == at
+      and result.via == via
+      and result.window == (window else bytes.size)
+  }
+
   if bytes.is_empty() { fail :no_bytes }
   if not mask.is_empty() and mask.size != bytes.size { fail :wrong_mask_size }
   if window is some(size) and size < bytes.size { fail :window_too_small }

@@ -10,7 +10,7 @@ pub type Pattern {
   pub readonly bytes: List<u8>,
 
   // Only the bits that are set here are compared. It's empty if they all are.
-  mask: List<u8>,
+  pub readonly mask: List<u8>,
 } where bytes.size > 0, mask.is_empty() or mask.size == bytes.size
 
 pub fn Pattern.new(bytes: [u8], mask: [u8]) -> Pattern {

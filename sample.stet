@@ -59,6 +59,7 @@ pub fn Sample.add(edit self, at: Size, bytes: [u8]) fails Contradiction {
 
 // Records the next chunk of a stream, which follows the furthest byte seen so far.
 pub fn Sample.push(edit self, bytes: [u8]) fails Contradiction {
+  claim succeeds == (old self).accepts((old self).extent(), bytes)
   claim if succeeds { @is_with(old self, (old self).extent(), bytes) } else { self == old self }
 
   @add(@extent(), bytes)
