@@ -21,3 +21,15 @@
    within the end that I've told of. So complete data always gets a final verdict.
 
 ## Other rules
+- A hint is compared with the last part of the name, after any `/` or `\`, ignoring ASCII case. `*`
+  stands for any text, `?` for one character, and a backslash makes the next character literal. No
+  hint matches an empty name, and a parent's hints don't count for its subtypes.
+- The lowest missing offset is asked for first, among the types that could still win or tie.
+- A search asks for at most 64 KB of its window at first, and then for as much again as it has been
+  through.
+- A masked byte has to be present and seen, even if its mask is 0.
+- An alternative with no tests, `[[]]`, matches all data. That makes a fallback type, given the
+  lowest priority. As a subtype, it always beats its parent.
+- A test is refused if it has no bytes, a mask of another size, or a window smaller than its bytes.
+- Offsets go up to 2^56, the largest size in Stet. A pointer that leads further, or to a negative
+  offset, fails its test without asking for bytes.
