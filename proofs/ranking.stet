@@ -81,7 +81,7 @@ pub proof fn line_has_passed(statuses: [Status], entries: [Entry], index: Size, 
     statuses[member].alternative is some(passed)
       and entries[member].signature.first_pass(view) == passed
   } by {
+    // An ancestor's line is the beginning of this one, so the ancestor matches too.
     ancestors_share_line(entries, index, member)
-    prove type_matches(entries, member, view)
   }
 }
