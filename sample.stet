@@ -42,6 +42,7 @@ pub fn Sample.new() -> Sample {
 pub fn Sample.add(edit self, at: Size, bytes: [u8]) fails Contradiction {
   claim succeeds == (old self).accepts(at, bytes)
   claim if succeeds { @is_with(old self, at, bytes) } else { self == old self }
+  claim if fails problem { (old self).is_fault(problem, at, bytes) }
 
   if bytes.is_empty() { return }
   if at + bytes.size > @end { fail :byte_past_end(max(at, @end)) }
@@ -61,6 +62,7 @@ pub fn Sample.add(edit self, at: Size, bytes: [u8]) fails Contradiction {
 pub fn Sample.push(edit self, bytes: [u8]) fails Contradiction {
   claim succeeds == (old self).accepts((old self).extent(), bytes)
   claim if succeeds { @is_with(old self, (old self).extent(), bytes) } else { self == old self }
+  claim if fails problem { problem == :byte_past_end(@end) }
 
   @add(@extent(), bytes)
 }
@@ -71,6 +73,7 @@ pub fn Sample.end_at(edit self, end: Size) fails Contradiction {
   claim succeeds == ((old self).extent() <= end)
   claim @end == if succeeds { min(old @end, end) } else { old @end }
   claim every at: Int { @byte(at) == (old self).byte(at) }
+  claim if fails problem { problem is :byte_past_end(at) and at == @extent() - 1 }
 
   if @extent() > end { fail :byte_past_end(@extent() - 1) }
   @end = min(@end, end)
@@ -122,6 +125,7 @@ fn Sample.piece_index(self, at: Int) -> Size {
 // Returns the first offset at which the bytes differ from those that have been seen.
 fn Sample.first_change(self, at: Size, bytes: [u8]) -> Size? {
   claim (result is none) == @agrees_with(at, bytes)
+  claim if result is some(changed) { @first_differs(at, bytes, changed) }
 
   for index in @piece_index(at)..@pieces.size {
     piece = @pieces[index]
@@ -171,6 +175,21 @@ spec fn Sample.agrees_with(self, at: Int, bytes: [u8]) -> Bool {
   every offset in at..at + bytes.size {
     @byte(offset) is none or @byte(offset) == bytes[offset - at]
   }
+}
+
+// A refusal names the first of the given bytes that's past the end, or else the first that changed.
+spec fn Sample.is_fault(self, problem: Contradiction, at: Int, bytes: [u8]) -> Bool {
+  match problem {
+    :byte_past_end(offset) =>
+      at <= offset < at + bytes.size and offset >= @end and (offset == at or offset - 1 < @end)
+    :changed_byte(offset) => at + bytes.size <= @end and @first_differs(at, bytes, offset)
+  }
+}
+
+spec fn Sample.first_differs(self, at: Int, bytes: [u8], changed: Int) -> Bool {
+  at <= changed < at + bytes.size
+    and (@byte(changed) is some(byte) and byte != bytes[changed - at])
+    and every offset in at..changed { @byte(offset) is none or @byte(offset) == bytes[offset - at] }
 }
 
 // Pieces aren't empty and don't overlap, but they may touch.

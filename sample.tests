@@ -28,6 +28,24 @@ test "a contradiction is refused, and changes nothing" {
   expect sample == before
 }
 
+test "a refusal names the first byte that's at fault" {
+  var sample = Sample()
+  sample.add(0, "ab")
+  sample.add(3, "de")
+  sample.end_at(6)
+  expect sample.add(9, "xyz") fails :byte_past_end(9)
+  expect sample.add(0, "aXcXX") fails :changed_byte(1)
+  expect sample.push("fg") fails :byte_past_end(6)
+
+  // The end is checked first.
+  expect sample.add(4, "Xfg") fails :byte_past_end(6)
+}
+
+expect "{Contradiction.changed_byte(3)}" == "the byte at offset 3 has changed"
+
+expect "{Contradiction.byte_past_end(9)}"
+  == "there's a byte at offset 9, which is past the end of the data"
+
 test "an empty read past the end is harmless, and can't move the end back out" {
   var sample = Sample()
   sample.end_at(6)
@@ -55,8 +73,8 @@ test "a sample agrees with a map from offsets to bytes" (steps: List<Step>) {
       :add(offset, bits) => (offset, bits.map(bit => u8(bit)))
       :add_zeros(offset, count) => (offset, List.filled(count / 4, u8(0)))
       :end_at(offset) => {
-        if model.any((seen, _) => seen >= offset) {
-          expect sample.end_at(offset) fails :byte_past_end(_)
+        if model.keys().max() is some(furthest) and furthest >= offset {
+          expect sample.end_at(offset) fails :byte_past_end(named) and named == furthest
         } else {
           sample.end_at(offset)
           end = min(end, offset)
@@ -66,16 +84,16 @@ test "a sample agrees with a map from offsets to bytes" (steps: List<Step>) {
       }
     }
 
-    var is_allowed = true
-    for index, byte in bytes {
-      if at + index >= end or (model.get(at + index) else byte) != byte { is_allowed = false }
-    }
-
-    if is_allowed {
+    offsets = List.filled_by(bytes.size, index => at + index)
+    changed =
+      offsets.filter(offset => model.has(offset) and model.get(offset) != bytes[offset - at])
+    if offsets.first_where(offset => offset >= end) is some(first) {
+      expect sample.add(at, bytes) fails :byte_past_end(named) and named == first
+    } else if changed.first() is some(first) {
+      expect sample.add(at, bytes) fails :changed_byte(named) and named == first
+    } else {
       sample.add(at, bytes)
       for index, byte in bytes { model[at + index] = byte }
-    } else {
-      expect sample.add(at, bytes) fails _
     }
   }
 
