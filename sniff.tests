@@ -115,3 +115,39 @@ test "the longest hint wins a tie, and then the type that was listed first" {
   expect sniffer.identify("", "a.tar.gz")?.name == "tarball"
   expect sniffer.identify("", "a.gz")?.name == "gzip"
 }
+
+fn wanting(name: Str, at: Size, priority: Int = 0, take parent: Text? = none) -> Signature {
+  Signature { name, any_of: [[Test("x", at: at)]], priority, parent }
+}
+
+fn first_request(signatures: [Signature]) -> Range? {
+  if Sniffer(signatures).sniff(Sample()) is :needs(range, _) { range } else { none }
+}
+
+test "the lowest missing offset is asked for first, whoever wants it" {
+  (a, b, c) = each((2, 5, 9), (5, 2, 9), (9, 5, 2))
+  lowest = Range { at: 2, size: 1 }
+  expect first_request([wanting("a", a), wanting("b", b, 1), wanting("c", c)]) == lowest
+  expect first_request([wanting("a", a), wanting("b", b, 0, "a"), wanting("c", c, 0, "b")])
+    == lowest
+
+  tests = [a, b, c].map(at => Test("x", at: at))
+  expect first_request([Signature { name: "all", any_of: [tests] }]) == lowest
+  expect first_request([Signature { name: "any", any_of: tests.map(one => [one]) }]) == lowest
+}
+
+test "the larger of two ranges at one offset is asked for" {
+  wide = Signature { name: "wide", any_of: [[Test("xyz", at: 2)]] }
+  expect first_request([wanting("a", 2), wide]) == Range { at: 2, size: 3 }
+  expect first_request([wide, wanting("a", 2)]) == Range { at: 2, size: 3 }
+}
+
+test "a lower offset isn't asked for if only a beaten type wants it" {
+  expect first_request([matching("a", 0), wanting("lower", 2, -1), wanting("equal", 5)])?.at == 5
+}
+
+// The parent is beaten by the other family, but its subtype may still win.
+test "a parent's bytes are asked for on behalf of its subtype" {
+  family = [wanting("parent", 2), wanting("child", 5, 1, "parent")]
+  expect first_request(family + [matching("a", 0), matching("a1", 0, "a")])?.at == 2
+}

@@ -54,11 +54,7 @@ fn evidence(types: [PlainType], index: Size, file: [u8]) -> List<Evidence>? {
 }
 
 // Walks down from the roots, a generation at a time, keeping the matches of the highest priority.
-fn best_types(types: [PlainType], file: [u8]) -> List<Int> {
-  matches = List
-    .filled_by(types.size, index => index)
-    .filter(index => evidence(types, index, file) is not none)
-
+pub fn best_of(types: [PlainType], matches: [Int]) -> List<Int> {
   var best = List<Int>(), generation = matches.filter(index => types[index].parent is none)
   while generation.map(index => types[index].priority).max() is some(top) {
     best = generation.filter(index => types[index].priority == top)
@@ -69,7 +65,8 @@ fn best_types(types: [PlainType], file: [u8]) -> List<Int> {
 }
 
 fn model(types: [PlainType], file: [u8], extension: Int) -> Match? {
-  best = best_types(types, file)
+  indexes = List.filled_by(types.size, index => index)
+  best = best_of(types, indexes.filter(index => evidence(types, index, file) is not none))
   hinted = best.first_where(index => types[index].extension == extension)
   winner: Int = try (hinted else best.first())
   chosen_by: Basis = if best.size == 1 {
@@ -89,7 +86,7 @@ fn model(types: [PlainType], file: [u8], extension: Int) -> Match? {
 }
 
 // Runs a check on many tables and files, with a file name's extension for each.
-fn in_many_worlds<E>(seed: u32, check: fn([PlainType], [u8], Int, edit Rng) fails E) fails E {
+pub fn in_many_worlds<E>(seed: u32, check: fn([PlainType], [u8], Int, edit Rng) fails E) fails E {
   var rng = random.new(seed)
   for _ in 0..20 {
     types = random_table(edit rng)
@@ -114,7 +111,7 @@ fn completion(seen: Sample, edit rng: Rng) -> List<u8> {
 }
 
 // Tells a sample about a few bytes anywhere in the file, or else about a read past its end.
-fn reveal_some(edit seen: Sample, file: [u8], edit rng: Rng) {
+pub fn reveal_some(edit seen: Sample, file: [u8], edit rng: Rng) {
   at = rng.below(file.size + 3)
   if at >= file.size { return seen.end_at(at) }
   seen.add(at, file[at..].first_items(rng.between(1, 3)))

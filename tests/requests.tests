@@ -1,0 +1,131 @@
+// Checks which range is asked for, against a slow model that lists every range that's worth
+// reading.
+
+import sniff { Pointer, Range, Sample }
+import ./model { best_of, in_many_worlds, reveal_some }
+import ./worlds { PlainTest, PlainType, build }
+
+// What a test, a signature or a type comes to so far. It's ruled out if it has neither.
+data Standing { has_passed: Bool = false, wanted: List<Range> = [] }
+
+fn Standing.is_ruled_out(self) -> Bool { not @has_passed and @wanted.is_empty() }
+
+fn numbers(from: Int, count: Size) -> List<Int> { List.filled_by(count, index => from + index) }
+
+fn first_unseen(seen: Sample, from: Int, count: Size) -> Int? {
+  numbers(from, count).first_where(at => seen.get(at) is none)
+}
+
+fn target(pointer: Pointer, at: Int, seen: Sample) -> i128 {
+  var bytes = numbers(at, pointer.format.size).filter_map(offset => seen.get(offset))
+  if pointer.format.name.starts_with("le") { bytes.reverse() }
+  var number: i128 = 0
+  for byte in bytes { number = number * 256 + byte }
+  number * pointer.scale + pointer.add + if pointer.is_relative { at } else { 0 }
+}
+
+fn test_standing(plain: PlainTest, seen: Sample) -> Standing {
+  var from: Int = plain.at
+  for pointer in plain.via {
+    if from + pointer.format.size > seen.end { return Standing {} }
+    if first_unseen(seen, from, pointer.format.size) is some(at) {
+      return Standing { wanted: [Range { at, size: from + pointer.format.size - at }] }
+    }
+
+    offset = target(pointer, from, seen)
+    if not 0 <= offset < seen.end { return Standing {} }
+    from = Int(offset)
+  }
+
+  to = min(from + plain.window, seen.end)
+  for start in from..=to - plain.bytes.size {
+    is_possible = numbers(0, plain.bytes.size).all(index => {
+      byte = seen.get(start + index) else plain.bytes[index]
+      ((byte ^ plain.bytes[index]) & plain.mask[index]) == 0
+    })
+
+    if not is_possible { continue }
+    at = first_unseen(seen, start, plain.bytes.size) else return Standing { has_passed: true }
+    return Standing { wanted: [Range { at, size: to - at }] }
+  }
+
+  Standing {}
+}
+
+fn all_of(parts: [Standing]) -> Standing {
+  if parts.any(part => part.is_ruled_out()) { return Standing {} }
+  Standing {
+    has_passed: parts.all(part => part.has_passed),
+    wanted: parts.flat_map(part => part.wanted),
+  }
+}
+
+fn signature_standing(plain: PlainType, seen: Sample) -> Standing {
+  alternatives = plain.any_of.map(tests => all_of(tests.map(one => test_standing(one, seen))))
+  passed = alternatives.find_where(alternative => alternative.has_passed)
+  Standing {
+    has_passed: passed is not none,
+    wanted: alternatives[..passed else alternatives.size].flat_map(open => open.wanted),
+  }
+}
+
+// A type and its ancestors.
+fn family(types: [PlainType], index: Size) -> List<Int> {
+  var members: List<Int> = [index]
+  while types[members[0]].parent is some(parent) { members.insert(0, parent) }
+  members
+}
+
+// Returns the best of the types that have matched, and all that's wanted by each type that would
+// be among the best if it matched too.
+fn model(types: [PlainType], seen: Sample) -> (List<Int>, List<Range>) {
+  indexes = numbers(0, types.size)
+  own = types.map(plain => signature_standing(plain, seen))
+  standings = indexes.map(index => all_of(family(types, index).map(member => own[member])))
+  matches = indexes.filter(index => standings[index].has_passed)
+  hopeful = indexes.filter(index => best_of(types, matches + family(types, index)).has(index))
+  (best_of(types, matches), hopeful.flat_map(index => standings[index].wanted))
+}
+
+test "the lowest range that could matter is asked for, and the largest one there" (seed: u32) {
+  in_many_worlds(seed, (types, file, _, edit rng) => {
+    sniffer = build(types)
+    var seen = Sample()
+    for _ in 0..8 {
+      (best, wanted) = model(types, seen)
+      so_far = match sniffer.sniff(seen) {
+        :final(found) => {
+          expect wanted.is_empty()
+          found
+        }
+        :needs(request, found) => {
+          expect wanted.min_by(range => (range.at, -range.size)) == request
+          found
+        }
+      }
+
+      expect so_far?.name == best.first().map(index => "{index}")
+      reveal_some(edit seen, file, edit rng)
+    }
+  })
+}
+
+// This is what the order is for: a caller that can't seek back can skip what isn't asked for.
+test "without pointers, reading only ever moves forward" (seed: u32) {
+  in_many_worlds(seed, (types, file, _, edit rng) => {
+    var direct = copy types
+    for edit plain in direct {
+      for edit tests in plain.any_of {
+        for edit one in tests { one.via.clear() }
+      }
+    }
+
+    sniffer = build(direct)
+    var seen = Sample()
+    seen.end_at(file.size)
+    while sniffer.sniff(seen) is :needs(range, _) {
+      expect range.at >= seen.extent()
+      seen.add(range.at, file[range.at..].first_items(rng.between(1, range.size)))
+    }
+  })
+}
