@@ -66,7 +66,8 @@ internal spec fn Test.answer(self, view: View) -> Answer {
 // Once a test has passed or failed, more bytes leave it as it is.
 pub proof fn answer_lasts(byte_test: Test, earlier: View, later: View) {
   require later.extends(earlier)
-  claim byte_test.answer(earlier) == :open or byte_test.answer(later) == byte_test.answer(earlier)
+  claim byte_test.answer(earlier) is :open(_, _)
+    or byte_test.answer(later) == byte_test.answer(earlier)
 
   destination_lasts(earlier, later, byte_test.at, byte_test.via)
   if destination(earlier, byte_test.at, byte_test.via) is :at(from) {

@@ -94,20 +94,32 @@ fn Pattern.allows(self, index: Size, byte: u8) -> Bool {
 
 // The claims are written in terms of these definitions.
 
-// The first place in a window that the seen bytes don't rule out decides the answer.
+// The first place in a window that the seen bytes don't rule out decides the answer. If it has a
+// gap, the request is for 64 KB from there or as much as lies behind it, but stays in the window.
 pub spec fn Pattern.first_place(self, view: View, from: Int, to: Int) -> Answer {
-  decreases max(0, to - from)
   claim match result {
     :at(at) => @is_first_candidate(view, from, to, at) and @is_at(view, at)
-    :open => any at in from..to {
+    :open(_, _) => any at in from..to {
       @is_first_candidate(view, from, to, at) and not @is_at(view, at)
     }
     :nowhere => every at in from..to - @bytes.size + 1 { @is_ruled_out(view, at) }
   }
 
-  if from + @bytes.size > to { return :nowhere }
-  if @is_ruled_out(view, from) { return @first_place(view, from + 1, to) }
-  if @is_at(view, from) { :at(from) } else { :open }
+  start = @first_candidate(view, from, to) else return :nowhere
+  gap = view.first_unseen(start, start + @bytes.size) else return :at(start)
+  :open(gap, min(max(65_536, gap - from), to - gap))
+}
+
+spec fn Pattern.first_candidate(self, view: View, from: Int, to: Int) -> Int? {
+  decreases max(0, to - from)
+  claim if result is some(at) {
+    @is_first_candidate(view, from, to, at)
+  } else {
+    every at in from..to - @bytes.size + 1 { @is_ruled_out(view, at) }
+  }
+
+  if from + @bytes.size > to { return none }
+  if @is_ruled_out(view, from) { @first_candidate(view, from + 1, to) } else { from }
 }
 
 spec fn Pattern.is_first_candidate(self, view: View, from: Int, to: Int, at: Int) -> Bool {
@@ -144,7 +156,7 @@ pub proof fn search_lasts(pattern: Pattern, earlier: View, later: View, from: In
 
   spec before = pattern.first_place(earlier, from, min(to, earlier.end()))
 
-  claim before == :open or pattern.first_place(later, from, min(to, later.end())) == before
+  claim before is :open(_, _) or pattern.first_place(later, from, min(to, later.end())) == before
 
   prove every start: Int {
     if pattern.is_ruled_out(earlier, start) { pattern.is_ruled_out(later, start) }

@@ -76,7 +76,10 @@ pub spec fn destination(view: View, start: Int, pointers: [Pointer]) -> Answer {
 
 spec fn Pointer.target(self, view: View, at: Int) -> Answer {
   if at + @format.size > view.end() { return :nowhere }
-  if not view.has_all(at, at + @format.size) { return :open }
+  if view.first_unseen(at, at + @format.size) is some(gap) {
+    return :open(gap, at + @format.size - gap)
+  }
+
   offset = @offset(@format.number(view, at), at)
   if 0 <= offset < view.end() { :at(offset) } else { :nowhere }
 }
@@ -98,7 +101,7 @@ pub proof fn destination_lasts(earlier: View, later: View, start: Int, pointers:
   spec before = destination(earlier, start, pointers)
   spec after = destination(later, start, pointers)
 
-  claim before == :open
+  claim before is :open(_, _)
     or after == before
     or (after == :nowhere and before is :at(at) and at >= later.end())
 
@@ -116,7 +119,7 @@ proof fn target_lasts(earlier: View, later: View, start: Int, pointer: Pointer) 
   spec before = pointer.target(earlier, start)
   spec after = pointer.target(later, start)
 
-  claim before == :open
+  claim before is :open(_, _)
     or after == before
     or (after == :nowhere and before is :at(at) and at >= later.end())
 }

@@ -161,7 +161,7 @@ pub proof fn evidence_lasts(
 proof fn tests_last(tests: [Test], earlier: View, later: View) {
   require later.extends(earlier)
   claim every byte_test in tests {
-    byte_test.answer(earlier) == :open or byte_test.answer(later) == byte_test.answer(earlier)
+    byte_test.answer(earlier) is :open(_, _) or byte_test.answer(later) == byte_test.answer(earlier)
   } by {
     answer_lasts(byte_test, earlier, later)
   }

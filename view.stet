@@ -42,6 +42,7 @@ pub fn View.run(self, at: Size) -> [u8] {
 pub fn View.first_gap(self, from: Size, to: Size) -> Size? {
   claim if result is some(gap) { from <= gap < to and @byte(gap) is none }
   claim (result is none) == @has_all(from, to)
+  claim result == @first_unseen(from, to)
 
   for at in from..to {
     if @get(at) is none { return at }
@@ -64,6 +65,18 @@ pub spec fn View.has_all(self, from: Int, to: Int) -> Bool {
   every at in from..to { @byte(at) is not none }
 }
 
+pub spec fn View.first_unseen(self, from: Int, to: Int) -> Int? {
+  decreases max(0, to - from)
+  claim if result is some(gap) {
+    from <= gap < to and @byte(gap) is none and @has_all(from, gap)
+  } else {
+    @has_all(from, to)
+  }
+
+  if from >= to { return none }
+  if @byte(from) is none { from } else { @first_unseen(from + 1, to) }
+}
+
 // Whether this view knows all that an earlier one did. A whole file extends each sample of it.
 pub spec fn View.extends(self, earlier: View) -> Bool {
   @end() <= earlier.end()
@@ -75,13 +88,13 @@ pub spec fn View.lacks(self, range: Range) -> Bool {
   range.size > 0 and range.at + range.size <= @end() and @byte(range.at) is none
 }
 
-// An outcome without the choice of what to ask for.
-pub spec type Answer = at(Int) | nowhere | open
+// An outcome in exact numbers. An open one has the offset and the size of the range to ask for.
+pub spec type Answer = at(Int) | nowhere | open(Int, Int)
 
 pub spec fn Outcome.gives(self, answer: Answer, view: View) -> Bool {
   match self {
     :found(at) => answer == :at(at)
     :absent => answer == :nowhere
-    :needs(range) => answer == :open and view.lacks(range)
+    :needs(range) => answer == :open(range.at, range.size) and view.lacks(range)
   }
 }
