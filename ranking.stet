@@ -4,7 +4,7 @@
 part proofs/ranking
 
 import ./hierarchy { Entry, ancestors_share_line, is_arranged, line }
-import ./signature { Status, earlier, signature_lasts }
+import ./signature { Status, earlier, goes_first, signature_lasts }
 import ./view { Range, View }
 
 const ruled_out = Status { alternative: none, need: none }
@@ -13,11 +13,13 @@ const ruled_out = Status { alternative: none, need: none }
 pub fn check_types(entries: [Entry], view: View) -> List<Status> {
   proved require is_arranged(entries)
   claim are_statuses(result, entries, view)
+  claim every index, status in result { is_first_wanted(status.need, entries, index, view) }
 
   var statuses = List<Status>()
   for index, entry in entries {
     invariant statuses.size == index
     invariant every done, known in statuses { is_status(known, entries, done, view) }
+    invariant every done, known in statuses { is_first_wanted(known.need, entries, done, view) }
 
     status = if entry.parent is some(parent) {
       check_subtype(entry, statuses[parent], view)
@@ -25,6 +27,8 @@ pub fn check_types(entries: [Entry], view: View) -> List<Status> {
       entry.signature.check(view)
     }
 
+    prove is_status(status, entries, index, view)
+    prove is_first_wanted(status.need, entries, index, view)
     statuses.push(status)
   }
 
@@ -68,11 +72,11 @@ pub fn leaders(entries: [Entry], statuses: [Status]) -> List<Size> {
 pub fn next_need(entries: [Entry], statuses: [Status], leader: Size?) -> Range? {
   proved require statuses.size == entries.size and (leader else -1) < entries.size
   claim if result is some(range) {
-    any status in statuses { status.need == range }
+    any index, status in statuses { status.need == range and not trails(entries, leader, index) }
   }
 
-  claim (result is none) == every index, status in statuses {
-    status.need is none or (leader is some(best) and outranks(entries, best, index))
+  claim every index, status in statuses {
+    if status.need is some(range) { trails(entries, leader, index) or goes_first(result, range) }
   }
 
   var need: Range? = none
@@ -129,6 +133,39 @@ pub spec fn is_decided(entries: [Entry], view: View) -> Bool {
   every index in 0..entries.size {
     not is_open(entries, index, view) or is_beaten(entries, index, view)
   }
+}
+
+// The range to read next goes before all others that are wanted by a type that isn't yet beaten.
+pub spec fn is_next(range: Range, entries: [Entry], view: View) -> Bool {
+  opaque
+
+  could_matter(range, entries, view) and every other: Range {
+    if could_matter(other, entries, view) { goes_first(range, other) }
+  }
+}
+
+spec fn could_matter(range: Range, entries: [Entry], view: View) -> Bool {
+  any index in 0..entries.size {
+    type_wants(entries, index, range, view) and not is_beaten(entries, index, view)
+  }
+}
+
+// An open type wants what its own signature does, and what its ancestors' do.
+spec fn type_wants(entries: [Entry], index: Int, range: Range, view: View) -> Bool {
+  is_open(entries, index, view) and any member in line(entries, index) {
+    entries.get(member) is some(entry) and entry.signature.wants(range, view)
+  }
+}
+
+pub spec fn is_first_wanted(need: Range?, entries: [Entry], index: Int, view: View) -> Bool {
+  (if need is some(range) { type_wants(entries, index, range, view) } else { true })
+    and every other: Range {
+      if type_wants(entries, index, other, view) { goes_first(need, other) }
+    }
+}
+
+spec fn trails(entries: [Entry], leader: Size?, index: Int) -> Bool {
+  leader is some(best) and outranks(entries, best, index)
 }
 
 spec fn is_beaten(entries: [Entry], index: Int, view: View) -> Bool {

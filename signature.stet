@@ -38,10 +38,23 @@ pub data Status { alternative: Size?, need: Range? }
 internal fn Signature.check(self, view: View) -> Status {
   claim result.alternative == @first_pass(view)
   claim (result.need is none) == @is_settled(view)
-  claim if result.need is some(range) { view.lacks(range) }
+  claim if result.need is some(range) { view.lacks(range) and @wants(range, view) }
+  claim every other: Range {
+    if @wants(other, view) { goes_first(result.need, other) }
+  }
 
   var need: Range? = none
   for alternative, tests in @any_of {
+    invariant if need is some(range) {
+      any index in 0..alternative { one_wants(@any_of[index], range, view) }
+    }
+
+    invariant every other: Range {
+      every index in 0..alternative {
+        if one_wants(@any_of[index], other, view) { goes_first(need, other) }
+      }
+    }
+
     match check_all(tests, view) {
       :passed => return Status { alternative, need }
       :failed => {}
@@ -72,10 +85,24 @@ type Progress = passed | failed | needs(Range)
 fn check_all(tests: [Test], view: View) -> Progress {
   claim (result == :passed) == all_pass(tests, view)
   claim (result == :failed) == one_fails(tests, view)
-  claim if result is :needs(range) { view.lacks(range) }
+  claim if result is :needs(range) {
+    view.lacks(range) and one_wants(tests, range, view) and every other: Range {
+      if one_wants(tests, other, view) { goes_first(range, other) }
+    }
+  }
 
   var need: Range? = none
-  for byte_test in tests {
+  for done, byte_test in tests {
+    invariant if need is some(range) {
+      any index in 0..done { tests[index].answer(view) == :open(range.at, range.size) }
+    }
+
+    invariant every other: Range {
+      every index in 0..done {
+        if tests[index].answer(view) == :open(other.at, other.size) { goes_first(need, other) }
+      }
+    }
+
     match byte_test.check(view) {
       :found(_) => {}
       :absent => return :failed
@@ -91,6 +118,8 @@ fn check_all(tests: [Test], view: View) -> Progress {
 pub fn earlier(first: Range?, second: Range?) -> Range? {
   claim result == first or result == second
   claim (result is none) == (first is none and second is none)
+  claim if first is some(range) { goes_first(result, range) }
+  claim if second is some(range) { goes_first(result, range) }
 
   a = first else return second
   b = second else return first
@@ -105,6 +134,23 @@ spec fn all_pass(tests: [Test], view: View) -> Bool {
 
 spec fn one_fails(tests: [Test], view: View) -> Bool {
   any byte_test in tests { byte_test.answer(view) == :nowhere }
+}
+
+// Whether one of these tests is waiting for just this range, and none has failed.
+spec fn one_wants(tests: [Test], range: Range, view: View) -> Bool {
+  not one_fails(tests, view)
+    and any byte_test in tests { byte_test.answer(view) == :open(range.at, range.size) }
+}
+
+// Whether there's a request that starts before another range, or starts with it and covers it.
+pub spec fn goes_first(request: Range?, other: Range) -> Bool {
+  request is some(range)
+    and (range.at < other.at or (range.at == other.at and range.size >= other.size))
+}
+
+// Whether a range is wanted by an alternative that could still be the first to pass.
+internal spec fn Signature.wants(self, range: Range, view: View) -> Bool {
+  any index in 0..(@first_pass(view) else @any_of.size) { one_wants(@any_of[index], range, view) }
 }
 
 // The first alternative whose tests have all passed. The signature matches if there is one.

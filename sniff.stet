@@ -167,8 +167,10 @@ fn Sniffer.evidence(self, data: View, statuses: [Status], winner: Size) -> List<
 spec fn Sniffer.is_verdict(self, verdict: Verdict, data: View, file_name: [u8]) -> Bool {
   match verdict {
     :final(best) => @is_best(best, data, file_name) and is_decided(@entries, data)
-    :needs(range, best) =>
-      @is_best(best, data, file_name) and not is_decided(@entries, data) and data.lacks(range)
+    :needs(range, best) => @is_best(best, data, file_name)
+      and not is_decided(@entries, data)
+      and data.lacks(range)
+      and ranking.is_next(range, @entries, data)
   }
 }
 
