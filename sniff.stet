@@ -54,9 +54,10 @@ pub type Sniffer { entries: List<Entry> }
 
 // The signatures may be in any order, which only matters when types tie.
 pub fn Sniffer.new(signatures: [Signature]) -> Sniffer fails InvalidTable {
-  claim if succeeds {
-    is_permutation(result.entries.map(entry => entry.signature), signatures)
-  }
+  claim succeeds == hierarchy.is_valid_table(signatures)
+  claim if succeeds { result.is_made_from(signatures) }
+  claim never panics
+  claim terminates
 
   Sniffer { entries: hierarchy.arrange(signatures) }
 }
@@ -163,6 +164,11 @@ fn Sniffer.evidence(self, data: View, statuses: [Status], winner: Size) -> List<
 }
 
 // The claims are written in terms of these definitions, and those in ranking.stet.
+
+spec fn Sniffer.is_made_from(self, signatures: [Signature]) -> Bool {
+  is_permutation(@entries.map(entry => entry.signature), signatures)
+    and hierarchy.keeps_listing_order(@entries, signatures)
+}
 
 spec fn Sniffer.is_verdict(self, verdict: Verdict, data: View, file_name: [u8]) -> Bool {
   match verdict {

@@ -1,0 +1,44 @@
+// Lemmas about how far each type is from its root.
+
+part of hierarchy
+
+proof fn depth_is_unique(signature: Signature, m: Int, n: Int, signatures: [Signature]) {
+  about has_depth(signature, m, signatures), has_depth(signature, n, signatures)
+
+  decreases max(0, m)
+
+  claim if has_depth(signature, m, signatures) and has_depth(signature, n, signatures) { m == n }
+}
+
+// A parent is one step nearer the root, so it's sorted before its subtype.
+proof fn parent_is_earlier(ordered: [Signature], signatures: [Signature], position: Int) {
+  require is_valid_table(signatures), is_permutation(ordered, signatures)
+  require is_by_depth(ordered, signatures), 0 <= position < ordered.size
+  claim if ordered[position].parent is some(name) {
+    any index in 0..position { ordered[index].name == name }
+  }
+
+  spec child = ordered[position]
+  prove signatures.has(child)
+  prove any count in 0..signatures.size { has_depth(child, count, signatures) }
+  if child.parent is some(name) and signatures.find_where(other => other.name == name) is some(at) {
+    prove ordered.has(signatures[at])
+    prove any count in 1..signatures.size {
+      has_depth(child, count, signatures) and has_depth(signatures[at], count - 1, signatures)
+    }
+
+    prove not belongs_before(child, signatures[at], signatures)
+  }
+}
+
+// The next entry's rank is one longer than its parent's, just as its line is.
+proof fn depth_follows_parent(
+  child: Signature,
+  parent: Signature,
+  count: Int,
+  signatures: [Signature],
+) {
+  require are_well_formed(signatures), signatures.has(parent), child.parent == parent.name
+  require has_depth(parent, count, signatures)
+  claim has_depth(child, count + 1, signatures)
+}
