@@ -1,7 +1,7 @@
 // The laws that take several calls to state. Each function makes the real calls, and is proved to
 // return true for all arguments. The package's users can't import this file.
 
-import ./sniff { Sample, Sniffer }
+import ./sniff { Sample, Signature, Sniffer }
 import ./view { View }
 
 // Every way in which a caller can change a sample.
@@ -71,4 +71,22 @@ pub fn name_only_settles_ties(sniffer: Sniffer, file: [u8], name: [u8], other_na
   } else {
     first is none and second is none
   }
+}
+
+// Tied types are named in the order of the caller's own list, and if no hint fits, the one that's
+// reported was listed before them all.
+pub fn ties_follow_the_listing(
+  signatures: [Signature],
+  seen: Sample,
+  name: [u8],
+) -> ProofOnly<Bool> {
+  claim result
+
+  sniffer = Sniffer(signatures) catch _ { return proof_only(true) }
+  best = match sniffer.sniff(seen, name) {
+    :final(found) | :needs(_, found) => found else return proof_only(true)
+  }
+
+  proof sniff.ties_are_listed(sniffer, signatures, best, :partial(seen), name)
+  proof_only(sniff.are_listed_in_order(best, signatures))
 }

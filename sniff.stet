@@ -230,3 +230,20 @@ spec fn Sniffer.is_evidence(self, evidence: [Evidence], index: Int, data: View) 
     @entries.get(member) is some(entry) and entry.signature.is_shown_by(evidence[depth], data)
   }
 }
+
+internal spec fn are_listed_in_order(found: Match, signatures: [Signature]) -> Bool {
+  (every j in 0..found.tied_with.size {
+    every i in 0..j {
+      is_listed_before(signatures, found.tied_with[i], found.tied_with[j])
+    }
+  })
+    and every rival in found.tied_with {
+      found.chosen_by == :file_name or is_listed_before(signatures, found.name, rival)
+    }
+}
+
+spec fn is_listed_before(signatures: [Signature], first: Str, second: Str) -> Bool {
+  any j in 0..signatures.size {
+    signatures[j].name == second and any i in 0..j { signatures[i].name == first }
+  }
+}

@@ -81,6 +81,13 @@ test "a tie goes to the type that was listed first, and the others are named" {
   expect best.name == "c" and best.tied_with == ["a", "b"] and best.chosen_by == :listing_order
 }
 
+test "a tie goes to the first listed in a large table too" {
+  names = List.filled_by(200, index => "{index * 37 % 200}")
+  mixed = names.flat_map(name => [matching(name, 0, "root"), matching("other {name}", -1)])
+  best = try Sniffer(mixed + [matching("root", 0)]).identify("")
+  expect best.name == names[0] and best.tied_with == names[1..]
+}
+
 fn office() -> Sniffer {
   Sniffer([
     Signature { name: "ole", any_of: [[Test("OLE")]], hints: ["*.ole"] },

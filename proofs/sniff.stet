@@ -105,3 +105,59 @@ proof fn evidence_lasts(
     )
   }
 }
+
+internal proof fn ties_are_listed(
+  sniffer: Sniffer,
+  signatures: [Signature],
+  found: Match,
+  data: View,
+  file_name: [u8],
+) {
+  require sniffer.is_made_from(signatures), sniffer.is_best(found, data, file_name)
+  claim are_listed_in_order(found, signatures)
+
+  prove every winner in 0..sniffer.entries.size {
+    if sniffer.reports(found, winner, data, file_name) { are_listed_in_order(found, signatures) }
+  } by {
+    report_is_listed(sniffer, signatures, found, winner, data, file_name)
+  }
+}
+
+proof fn report_is_listed(
+  sniffer: Sniffer,
+  signatures: [Signature],
+  found: Match,
+  winner: Int,
+  data: View,
+  file_name: [u8],
+) {
+  require sniffer.is_made_from(signatures), sniffer.reports(found, winner, data, file_name)
+  claim are_listed_in_order(found, signatures)
+
+  spec leaders = ranking.all_leaders(sniffer.entries, data)
+  spec rivals = leaders.filter(index => index != winner)
+  prove every a in leaders {
+    every b in leaders {
+      if a < b {
+        is_listed_before(signatures, sniffer.name_of(a), sniffer.name_of(b))
+      }
+    }
+  } by {
+    leaders_are_listed(sniffer, signatures, a, b, data)
+  }
+
+  prove leaders.strictly_sorted((a, b) => a < b)
+  prove rivals.strictly_sorted((a, b) => a < b)
+  prove every index in rivals { leaders.has(index) and index != winner }
+  prove every i, index in rivals { found.tied_with[i] == sniffer.name_of(index) }
+}
+
+// Two leaders have the same rank, so building the table kept them in order.
+proof fn leaders_are_listed(sniffer: Sniffer, signatures: [Signature], a: Int, b: Int, data: View) {
+  require sniffer.is_made_from(signatures), a < b
+  require is_leader(sniffer.entries, a, data), is_leader(sniffer.entries, b, data)
+  claim is_listed_before(signatures, sniffer.name_of(a), sniffer.name_of(b))
+
+  prove not ranking.outranks(sniffer.entries, a, b) and not ranking.outranks(sniffer.entries, b, a)
+  prove sniffer.entries[a].rank == sniffer.entries[b].rank
+}

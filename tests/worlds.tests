@@ -1,4 +1,4 @@
-// Makes small random tables and files. They use so few byte values that matches, ties and pointers
+// Makes random tables and files. They use so few byte values that matches, ties and pointers
 // that stay inside the file are all common.
 
 import random { Rng }
@@ -20,8 +20,11 @@ pub fn random_bytes(edit rng: Rng, size: Size) -> List<u8> {
 }
 
 pub fn random_table(edit rng: Rng) -> List<PlainType> {
+  // A few tables are long, since a sort may handle those in another way.
+  size = if rng.chance(0.1) { rng.between(21, 40) } else { rng.between(1, 8) }
+
   // Each type's parent is earlier in this order, which has nothing to do with the table's.
-  var order = List.filled_by(rng.between(1, 8), index => index)
+  var order = List.filled_by(size, index => index)
   rng.shuffle(edit order)
   List.filled_by(order.size, index => {
     elders = order[..order.find(index) else panic("the order has every index")]
