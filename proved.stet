@@ -60,6 +60,56 @@ pub fn complete_data_is_final(sniffer: Sniffer, seen: Sample, name: [u8]) -> Boo
   sniffer.sniff(seen, name) is :final(_)
 }
 
+// A caller that reads what's asked for, even a few bytes at a time, is never refused by the sample,
+// comes to an end, and has the whole file's answer then.
+pub fn reading_finds_the_answer(sniffer: Sniffer, file: [u8], name: [u8], read_size: Size) -> Bool {
+  proved require read_size > 0
+  claim succeeds and result
+  claim terminates
+
+  var seen = Sample()
+  loop {
+    invariant View.whole(file).extends(:partial(seen))
+    decreases (seen.end, unseen_count(seen, file.size))
+
+    verdict = sniffer.sniff(seen, name)
+    :needs(range, _) = verdict else {
+      best = sniffer.identify(file, name)
+      proof sniff.final_is_best(sniffer, :partial(seen), :whole(file), name, verdict, best)
+      return verdict == :final(best)
+    }
+
+    spec before = seen
+    if range.at >= file.size {
+      seen.end_at(range.at)
+    } else {
+      seen.add(range.at, file[range.at..].first_items(min(range.size, read_size)))
+      proof fewer_are_unseen(before, seen, range.at, file.size)
+    }
+  }
+}
+
+spec fn unseen_count(seen: Sample, size: Int) -> Int {
+  decreases max(0, size)
+  claim result >= 0
+
+  if size <= 0 { return 0 }
+  unseen_count(seen, size - 1) + if seen.byte(size - 1) is none { 1 } else { 0 }
+}
+
+proof fn fewer_are_unseen(before: Sample, after: Sample, at: Int, size: Int) {
+  require every offset in 0..size {
+    before.byte(offset) is none or after.byte(offset) is not none
+  }
+
+  require before.byte(at) is none, after.byte(at) is not none
+  decreases max(0, size)
+  claim unseen_count(after, size) + (if 0 <= at < size { 1 } else { 0 })
+    <= unseen_count(before, size)
+
+  if size > 0 { fewer_are_unseen(before, after, at, size - 1) }
+}
+
 // Under another name, data can only be reported as a type that it had tied with.
 pub fn name_only_settles_ties(sniffer: Sniffer, file: [u8], name: [u8], other_name: [u8]) -> Bool {
   claim result
