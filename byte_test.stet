@@ -63,6 +63,9 @@ internal spec fn Test.answer(self, view: View) -> Answer {
   @pattern.first_place(view, from, min(from + @window, view.end()))
 }
 
+// How many bytes the test was made from, which is what the claims say that its evidence covers.
+internal spec fn Test.byte_count(self) -> Int { @pattern.bytes.size }
+
 // Once a test has passed or failed, more bytes leave it as it is.
 pub proof fn answer_lasts(byte_test: Test, earlier: View, later: View) {
   require later.extends(earlier)

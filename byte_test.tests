@@ -5,6 +5,7 @@ import ./view { Range }
 expect Test("") fails :no_bytes
 expect Test("ab", mask: [0xff]) fails :wrong_mask_size
 expect Test("ab", window: 1) fails :window_too_small
+expect "{InvalidTest.no_bytes}" == "a test has no bytes to look for"
 
 expect Test("b", at: 1).check(:whole("ab")) == :found(1)
 expect Test("b").check(:whole("ab")) == :absent
@@ -52,6 +53,24 @@ test "a huge pointer doesn't wrap around, and isn't worth a request" {
   sample.push("x")
   pointer = Pointer { format: :le64, scale: each(1, 0xffff_ffff), add: each(9, Int.max_value()) }
   expect x_via(pointer).check(:partial(sample)) == :absent
+}
+
+test "a pointer is followed to any offset that data could have, and no further" {
+  var sample = Sample()
+  sample.push([1])
+  last = (1 << 56) - 1
+  view = View.partial(sample)
+  expect x_via(Pointer { format: :byte, add: last - 1 }).check(view)
+    == :needs(Range { at: last, size: 1 })
+  expect x_via(Pointer { format: :byte, add: each(last, -2) }).check(view) == :absent
+}
+
+test "a masked byte has to be there and seen, even if none of its bits count" {
+  any_second = Test("a?", mask: [0xff, 0])
+  var sample = Sample()
+  sample.push("a")
+  expect any_second.check(:partial(sample)) == :needs(Range { at: 1, size: 1 })
+  expect any_second.check(:whole("a")) == :absent
 }
 
 test "a pointer's bytes are asked for first, and then those that it leads to" {

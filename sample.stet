@@ -32,7 +32,7 @@ pub type Sample {
   claim every piece in @pieces { piece.at + piece.bytes.size <= @end }
 
 pub fn Sample.new() -> Sample {
-  claim result.end == max_size and every at: Int { result.byte(at) is none }
+  claim result.end == 1 << 56 and every at: Int { result.byte(at) is none }
 
   Sample { pieces: [], end: max_size }
 }

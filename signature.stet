@@ -169,7 +169,7 @@ internal spec fn Signature.is_shown_by(self, evidence: Evidence, view: View) -> 
   if evidence.name != @name or @first_pass(view) != evidence.alternative { return false }
   tests = @any_of[evidence.alternative]
   evidence.ranges.size == tests.size and every index, range in evidence.ranges {
-    tests[index].answer(view) == :at(range.at) and range.size == tests[index].size()
+    tests[index].answer(view) == :at(range.at) and range.size == tests[index].byte_count()
   }
 }
 

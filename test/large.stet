@@ -26,6 +26,12 @@ fn large_data() {
   timed("a search of 64 MB", () => searcher("").identify(data) is not none)
   timed("a masked search of 64 MB", () => searcher("\xdf\xdf\xdf\xff").identify(data) is not none)
 
+  // A search that began again at each offset would take hours over this.
+  timed("a search of 64 MB for 1 MB that nearly matches everywhere", () => {
+    long = Test(data.last_items(1 << 20), window: data_size)
+    Sniffer([Signature { name: "long", any_of: [[long]] }]).identify(data) is not none
+  })
+
   timed("64 MB, read as it's asked for", () => {
     sniffer = searcher("")
     var seen = Sample()
