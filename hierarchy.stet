@@ -120,6 +120,7 @@ fn depth(start: Signature, signatures: [Signature], by_name: Map<Text, Size>) ->
 
   var current: read Signature = start
   for count in 0..signatures.size {
+    // The walk has gone `count` steps up from the start.
     invariant every total in 0..signatures.size {
       has_depth(start, total, signatures) == has_depth(current, total - count, signatures)
     }

@@ -162,10 +162,7 @@ pub proof fn search_lasts(pattern: Pattern, earlier: View, later: View, from: In
     if pattern.is_ruled_out(earlier, start) { pattern.is_ruled_out(later, start) }
   }
 
-  if before is :at(at) {
-    place_lasts(pattern, earlier, later, at)
-    prove later.byte(at + pattern.bytes.size - 1) is not none
-  }
+  if before is :at(at) { place_lasts(pattern, earlier, later, at) }
 }
 
 proof fn place_lasts(pattern: Pattern, earlier: View, later: View, start: Int) {

@@ -69,6 +69,7 @@ pub fn reading_finds_the_answer(sniffer: Sniffer, file: [u8], name: [u8], read_s
 
   var seen = Sample()
   loop {
+    // The sample only holds what's true of the file, and each read fills a gap or lowers the end.
     invariant View.whole(file).extends(:partial(seen))
     decreases (seen.end, unseen_count(seen, file.size))
 
@@ -117,6 +118,7 @@ pub fn name_only_settles_ties(sniffer: Sniffer, file: [u8], name: [u8], other_na
   first = sniffer.identify(file, name)
   second = sniffer.identify(file, other_name)
   if first is some(a) and second is some(b) {
+    proof sniff.names_pick_among_ties(sniffer, :whole(file), name, other_name, a, b)
     b.name == a.name or a.tied_with.has(b.name)
   } else {
     first is none and second is none

@@ -97,12 +97,6 @@ fn check_all(tests: [Test], view: View) -> Progress {
       any index in 0..done { tests[index].answer(view) == :open(range.at, range.size) }
     }
 
-    invariant every other: Range {
-      every index in 0..done {
-        if tests[index].answer(view) == :open(other.at, other.size) { goes_first(need, other) }
-      }
-    }
-
     match byte_test.check(view) {
       :found(_) => {}
       :absent => return :failed

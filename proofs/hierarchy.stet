@@ -17,18 +17,6 @@ proof fn parent_is_earlier(ordered: [Signature], signatures: [Signature], positi
   claim if ordered[position].parent is some(name) {
     any index in 0..position { ordered[index].name == name }
   }
-
-  spec child = ordered[position]
-  prove signatures.has(child)
-  prove any count in 0..signatures.size { has_depth(child, count, signatures) }
-  if child.parent is some(name) and signatures.find_where(other => other.name == name) is some(at) {
-    prove ordered.has(signatures[at])
-    prove any count in 1..signatures.size {
-      has_depth(child, count, signatures) and has_depth(signatures[at], count - 1, signatures)
-    }
-
-    prove not belongs_before(child, signatures[at], signatures)
-  }
 }
 
 // The next entry's rank is one longer than its parent's, just as its line is.

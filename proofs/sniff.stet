@@ -148,7 +148,6 @@ proof fn report_is_listed(
 
   prove leaders.strictly_sorted((a, b) => a < b)
   prove rivals.strictly_sorted((a, b) => a < b)
-  prove every index in rivals { leaders.has(index) and index != winner }
   prove every i, index in rivals { found.tied_with[i] == sniffer.name_of(index) }
 }
 
@@ -157,7 +156,43 @@ proof fn leaders_are_listed(sniffer: Sniffer, signatures: [Signature], a: Int, b
   require sniffer.is_made_from(signatures), a < b
   require is_leader(sniffer.entries, a, data), is_leader(sniffer.entries, b, data)
   claim is_listed_before(signatures, sniffer.name_of(a), sniffer.name_of(b))
+}
 
-  prove not ranking.outranks(sniffer.entries, a, b) and not ranking.outranks(sniffer.entries, b, a)
-  prove sniffer.entries[a].rank == sniffer.entries[b].rank
+// Both matches report one of the same leaders, and each names all the rest.
+internal proof fn names_pick_among_ties(
+  sniffer: Sniffer,
+  data: View,
+  name: [u8],
+  other_name: [u8],
+  first: Match,
+  second: Match,
+) {
+  require sniffer.is_best(first, data, name), sniffer.is_best(second, data, other_name)
+  claim second.name == first.name or first.tied_with.has(second.name)
+
+  spec leaders = ranking.all_leaders(sniffer.entries, data)
+  prove every winner in 0..sniffer.entries.size {
+    if sniffer.reports(first, winner, data, name) { sniffer.names_all(first, leaders) }
+  } by {
+    all_are_named(sniffer, first, winner, leaders)
+  }
+
+  prove any index in leaders { second.name == sniffer.name_of(index) }
+}
+
+spec fn Sniffer.names_all(self, found: Match, leaders: [Int]) -> Bool {
+  every index in leaders {
+    @name_of(index) == found.name or found.tied_with.has(@name_of(index))
+  }
+}
+
+proof fn all_are_named(sniffer: Sniffer, found: Match, winner: Int, leaders: [Int]) {
+  require found.name == sniffer.name_of(winner)
+  require found.tied_with
+    == leaders.filter(index => index != winner).map(index => sniffer.name_of(index))
+  claim sniffer.names_all(found, leaders)
+
+  spec rivals = leaders.filter(index => index != winner)
+  prove every index in leaders { index == winner or rivals.has(index) }
+  prove every at, index in rivals { found.tied_with[at] == sniffer.name_of(index) }
 }
