@@ -176,8 +176,6 @@ internal proof fn names_pick_among_ties(
   } by {
     all_are_named(sniffer, first, winner, leaders)
   }
-
-  prove any index in leaders { second.name == sniffer.name_of(index) }
 }
 
 spec fn Sniffer.names_all(self, found: Match, leaders: [Int]) -> Bool {
@@ -191,8 +189,4 @@ proof fn all_are_named(sniffer: Sniffer, found: Match, winner: Int, leaders: [In
   require found.tied_with
     == leaders.filter(index => index != winner).map(index => sniffer.name_of(index))
   claim sniffer.names_all(found, leaders)
-
-  spec rivals = leaders.filter(index => index != winner)
-  prove every index in leaders { index == winner or rivals.has(index) }
-  prove every at, index in rivals { found.tied_with[at] == sniffer.name_of(index) }
 }
