@@ -24,9 +24,14 @@
 - A hint is compared with the last part of the name, after any `/` or `\`, ignoring ASCII case. `*`
   stands for any text, `?` for one character, and a backslash makes the next character literal. No
   hint matches an empty name, and a parent's hints don't count for its subtypes.
-- The lowest missing offset is asked for first, among the types that could still win or tie.
-- A search asks for at most 64 KB of its window at first, and then for as much again as it has been
-  through.
+- A hint's length is its size in bytes, counting its wildcards and backslashes.
+- The lowest missing offset is asked for first, among the types that could still win or tie. Of
+  two ranges at that offset, the larger is. A subtype waits for its ancestors' bytes as well as its
+  own.
+- A search asks for 64 KB from its first missing byte that matters, or for as much as it has been
+  through if that's more, but never goes beyond its window.
+- A refused `add` or `push` names the first byte given that's past the end, or if there's none, the
+  first that changed. A refused `end_at` names the furthest byte seen.
 - A masked byte has to be present and seen, even if its mask is 0.
 - An alternative with no tests, `[[]]`, matches all data. That makes a fallback type, given the
   lowest priority. As a subtype, it always beats its parent.

@@ -73,29 +73,45 @@ lead far ahead, so if you can't seek, set yourself a limit, and then use the mat
 with `:needs`. A call fails if it contradicts the sample, as when a file changes while you read it.
 
 Each `sniff` tests the table afresh, so read all of a range before you call it again. A search takes
-linear time, but with a mask it can take the window's size times the pattern's.
+linear time, but it can take the window's size times the pattern's if it has a mask, or where the
+sample has gaps or was filled out of order in small pieces.
 
 ## What's proved
 For every table and all data:
-- A final verdict, with its evidence and its ties, never changes, whatever is added to the sample.
-  It's also what `identify` returns for any whole file that fits the sample.
-- A type is reported only if its signature and each of its ancestors' match the bytes seen, and its
-  evidence gives the first alternative that has passed and the first place for each test.
-- If any type is known to match, one is reported, and no other such type is a subtype of it or
-  outranks it.
-- A name only chooses among the types that tie, by the third rule above. Comparing a name with a
-  hint is only tested.
-- A pointer's arithmetic is exact, and an offset outside the data fails that test.
-- A range that's asked for starts at a byte that's missing, and stops by the known end. None is
-  asked for once every open type is outranked, and complete data always gets a final verdict.
-- A sample holds exactly the bytes that it was given, and refuses only what contradicts them.
-- `sniff` and `identify` always end, and never panic.
+- A final verdict for a given name, with its evidence and its ties, never changes, whatever is added
+  to the sample. It's also what `identify` returns for any whole file that fits the sample.
+- A type is reported only if its signature and each of its ancestors' match the bytes seen. Its
+  evidence gives the first alternative that has passed, and the first place and the size of each
+  test's match.
+- If any type has matched, one is reported, and no other such type is a subtype of it or outranks
+  it. A search only counts as passed once no earlier place in its window could match.
+- A name only chooses among the types that tie, by the third rule above. The others are named in
+  the order in which you listed them.
+- A pointer is read in the size and byte order that its format names, its arithmetic is exact, and
+  an offset outside the data fails that test.
+- A range that's asked for starts at a byte that's missing, and stops by the known end. It's the
+  lowest that's wanted by a type that isn't yet outranked, or by such a type's ancestor, and the
+  largest at that offset. Its size is the rest of a pointer, or else what NOTES.md gives for a search.
+- Nothing is asked for once every open type is outranked, and complete data always gets a final
+  verdict. If you read what's asked for from a file that doesn't change, even a byte at a time, you
+  reach a final verdict, and it's the whole file's.
+- A sample holds exactly the bytes that it was given. It refuses only what contradicts them or its
+  end, and names the offset that's at fault.
+- A table or a test is refused just when it has one of the faults that are listed here or in
+  NOTES.md.
+- `Sniffer(…)`, `sniff` and `identify` always end, and never panic.
+
+The proofs assume the claims of Stet's standard library and of `glob`, and that memory doesn't run
+out. No rule rests on a check at run time.
 
 ## What's only tested
-- Which tables are refused, and that building one keeps the order of types that tie. That parents
-  are placed before their subtypes is checked each time that a table is built.
-- The size and byte order of each pointer format, and the size of each range in the evidence.
-- Which of the missing ranges is asked for first, and how large a request is.
+- Whether a hint matches a name, which is left to `glob`. It's proved only that `glob` is given the
+  name's last part and the hint in lower case, and that the longest hint that it accepts counts.
+- Which fault a refused table or test is blamed on, and the wording of all messages.
+- That requests only move forward if the table has no pointers.
+- Speed. test/large.stet runs 64 MB of data and 10,000 signatures, and checks the answers. It prints
+  the times but sets no limit on them, so it only notices a slowdown that's drastic.
+- The demo's loop and some of its formats.
 
-The tests also compare the whole package with a plain model, on random tables and with bytes
-arriving in any order. test/large.stet runs it on 64 MB of data and on 10,000 signatures.
+The tests also compare verdicts, requests and hints with plain models, on random tables of up to 40
+types and with bytes arriving in any order.
