@@ -12,6 +12,13 @@ pub type View = whole([u8]) | partial(read Sample)
 
 // Returns an offset that the data doesn't reach.
 pub fn View.end(self) -> Size {
+  claim every at: Int {
+    if @byte(at) is not none { at < result }
+  }
+
+  claim if self is :whole(_) { @has_all(0, result) }
+  claim if self is :partial(sample) { result == sample.end }
+
   match self {
     :whole(bytes) => bytes.size
     :partial(sample) => sample.end
