@@ -91,7 +91,7 @@ For every table and all data:
   an offset outside the data fails that test.
 - A range that's asked for starts at a byte that's missing, and stops by the known end. It's the
   lowest that's wanted by a type that isn't yet outranked, or by such a type's ancestor, and the
-  largest at that offset. Its size is the rest of a pointer, or else what NOTES.md gives for a search.
+  largest at that offset. Its size is the rest of a pointer, or for a search is as in NOTES.md.
 - Nothing is asked for once every open type is outranked, and complete data always gets a final
   verdict. If you read what's asked for from a file that doesn't change, even a byte at a time, you
   reach a final verdict, and it's the whole file's.
