@@ -97,6 +97,13 @@ fn check_all(tests: [Test], view: View) -> Progress {
       any index in 0..done { tests[index].answer(view) == :open(range.at, range.size) }
     }
 
+    // No test so far wants an earlier range. Saying so spares the prover a long search.
+    invariant every other: Range {
+      every index in 0..done {
+        if tests[index].answer(view) == :open(other.at, other.size) { goes_first(need, other) }
+      }
+    }
+
     match byte_test.check(view) {
       :found(_) => {}
       :absent => return :failed
