@@ -123,6 +123,18 @@ test "the longest hint wins a tie, and then the type that was listed first" {
   expect sniffer.identify("", "a.gz")?.name == "gzip"
 }
 
+test "a tie that's left after the hints is put down to the listing" {
+  sniffer = Sniffer([
+    Signature { name: "excel", any_of: [[Test("OLE")]], hints: ["*.xls"] },
+    Signature { name: "word", any_of: [[Test("OLE")]], hints: ["*.doc"] },
+    Signature { name: "wordpad", any_of: [[Test("OLE")]], hints: ["*.doc"] },
+  ])
+
+  best = try sniffer.identify("OLE", "letter.doc")
+  expect best.name == "word" and best.tied_with == ["excel", "wordpad"]
+  expect best.chosen_by == :listing_order
+}
+
 fn wanting(name: Str, at: Size, priority: Int = 0, take parent: Text? = none) -> Signature {
   Signature { name, any_of: [[Test("x", at: at)]], priority, parent }
 }
