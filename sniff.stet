@@ -199,7 +199,8 @@ spec fn Sniffer.reports(self, found: Match, winner: Int, data: View, file_name: 
     and @is_evidence(found.evidence, winner, data)
 }
 
-// The winner is the first of the leaders whose hints fit the name best.
+// The winner is the first of the leaders whose hints fit the name best. The name only gets the
+// credit if no other leader fits it as well.
 spec fn Sniffer.is_choice(
   self,
   winner: Int,
@@ -208,12 +209,19 @@ spec fn Sniffer.is_choice(
   file_name: [u8],
 ) -> Bool {
   fit = @fit(winner, file_name)
+  stands_out = every other in leaders { other == winner or @fit(other, file_name) < fit }
   leaders.has(winner)
     and (every other in leaders {
       @fit(other, file_name) < fit or (@fit(other, file_name) == fit and winner <= other)
     })
     and basis
-      == if leaders.size == 1 { :contents } else if fit > 0 { :file_name } else { :listing_order }
+      == if leaders.size == 1 {
+        :contents
+      } else if stands_out {
+        :file_name
+      } else {
+        :listing_order
+      }
 }
 
 spec fn Sniffer.fit(self, index: Int, file_name: [u8]) -> Int {

@@ -2,8 +2,10 @@
 // code.
 
 import random { Rng }
-import sniff { Basis, Evidence, Match, Pointer, Range, Sample, Verdict }
-import ./worlds { PlainTest, PlainType, build, random_bytes, random_file, random_table }
+import sniff { Basis, Evidence, Match, Pointer, Range, Sample, Sniffer, Verdict }
+import ./worlds {
+  PlainTest, PlainType, build, random_bytes, random_file, random_table, signatures_of,
+}
 
 fn target(pointer: Pointer, at: Int, file: [u8]) -> Int? {
   number: i128 = match pointer.format {
@@ -67,14 +69,14 @@ pub fn best_of(types: [PlainType], matches: [Int]) -> List<Int> {
 fn model(types: [PlainType], file: [u8], extension: Int) -> Match? {
   indexes = List.filled_by(types.size, index => index)
   best = best_of(types, indexes.filter(index => evidence(types, index, file) is not none))
-  hinted = best.first_where(index => types[index].extension == extension)
-  winner: Int = try (hinted else best.first())
+  hinted = best.filter(index => types[index].extension == extension)
+  winner: Int = try (hinted.first() else best.first())
   chosen_by: Basis = if best.size == 1 {
     :contents
-  } else if hinted is none {
-    :listing_order
-  } else {
+  } else if hinted.size == 1 {
     :file_name
+  } else {
+    :listing_order
   }
 
   Match {
@@ -99,6 +101,16 @@ pub fn in_many_worlds<E>(seed: u32, check: fn([PlainType], [u8], Int, edit Rng) 
 test "complete data gets the model's answer" (seed: u32) {
   in_many_worlds(seed, (types, file, extension, edit _) => {
     expect build(types).identify(file, "a.{extension}") == model(types, file, extension)
+  })
+}
+
+// This needs no model. If a verdict is only down to the order of the table, it has to say so.
+test "a verdict blames the listing just when the opposite one gives another type" (seed: u32) {
+  in_many_worlds(seed, (types, file, extension, edit _) => {
+    listed = signatures_of(types)
+    forward = Sniffer(listed).identify(file, "a.{extension}")
+    backward = Sniffer(listed.reversed()).identify(file, "a.{extension}")
+    expect (forward?.chosen_by == :listing_order) == (forward?.name != backward?.name)
   })
 }
 

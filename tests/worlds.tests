@@ -56,7 +56,9 @@ fn random_test(edit rng: Rng) -> PlainTest {
   }
 }
 
-pub fn build(types: [PlainType]) -> Sniffer {
+pub fn build(types: [PlainType]) -> Sniffer { Sniffer(signatures_of(types)) }
+
+pub fn signatures_of(types: [PlainType]) -> List<Signature> {
   var signatures = List<Signature>()
   for index, plain in types {
     signatures.push(Signature {
@@ -68,7 +70,7 @@ pub fn build(types: [PlainType]) -> Sniffer {
     })
   }
 
-  Sniffer(signatures)
+  signatures
 }
 
 fn build_test(plain: PlainTest) -> Test {
