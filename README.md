@@ -57,7 +57,8 @@ Among the types that match:
    subtypes with it. If those priorities are equal, their subtypes are compared in the same way, and
    a type that has a matching subtype beats one that has none.
 3. A tie goes to the longest of the `hints` that matches the file's name, such as `"*.tar.gz"`, and
-   then to the type that was listed first. A match's `tied_with` and `chosen_by` tell you of this.
+   then to the type that was listed first. A match's `tied_with` names the other types. Its
+   `chosen_by` is `:file_name` if the hints left just one, and `:listing_order` if they didn't.
 
 A match's `evidence` says, for the type and each ancestor, which alternative passed and where.
 
@@ -85,8 +86,8 @@ For every table and all data:
   test's match.
 - If any type has matched, one is reported, and no other such type is a subtype of it or outranks
   it. A search only counts as passed once no earlier place in its window could match.
-- A name only chooses among the types that tie, by the third rule above. The others are named in
-  the order in which you listed them.
+- A name only chooses among the types that tie, by the third rule above, and `chosen_by` says what
+  settled it. The others are named in the order in which you listed them.
 - A pointer is read in the size and byte order that its format names, its arithmetic is exact, and
   an offset outside the data fails that test.
 - A range that's asked for starts at a byte that's missing, and stops by the known end. It's the

@@ -125,8 +125,8 @@ pub fn name_only_settles_ties(sniffer: Sniffer, file: [u8], name: [u8], other_na
   }
 }
 
-// Tied types are named in the order of the caller's own list, and if no hint fits, the one that's
-// reported was listed before them all.
+// Tied types are named in the order of the caller's own list, and the one that's reported was
+// listed before each one whose hints fit the name as well.
 pub fn ties_follow_the_listing(
   signatures: [Signature],
   seen: Sample,
@@ -140,5 +140,5 @@ pub fn ties_follow_the_listing(
   }
 
   proof sniff.ties_are_listed(sniffer, signatures, best, :partial(seen), name)
-  proof_only(sniff.are_listed_in_order(best, signatures))
+  proof_only(sniff.are_listed_in_order(best, signatures, name))
 }

@@ -40,8 +40,8 @@ pub data Match {
 
 pub type Basis =
   | contents       // There was no tie.
-  | file_name      // One of the type's hints settled a tie.
-  | listing_order  // No hint fitted, so this is only the first of the types that tied.
+  | file_name      // The type's hints fit the name better than those of any other that tied.
+  | listing_order  // The hints left a tie, so this is only the first of the types that fit best.
 
 // In both cases, the match is none if no type has matched.
 pub type Verdict =
@@ -126,7 +126,7 @@ fn Sniffer.settle_tie(self, leaders: [Size], file_name: [u8]) -> (Size, Basis) {
   claim @is_choice(result.0, result.1, leaders, file_name)
 
   if leaders.size == 1 { return (leaders[0], :contents) }
-  var winner = leaders[0], best_fit = 0
+  var winner = leaders[0], best_fit = 0, stands_out = false
   for done, index in leaders {
     invariant leaders.has(winner)
       and (if done == 0 {
@@ -139,13 +139,19 @@ fn Sniffer.settle_tie(self, leaders: [Size], file_name: [u8]) -> (Size, Basis) {
       @fit(other, file_name) < best_fit or (@fit(other, file_name) == best_fit and winner <= other)
     }
 
-    if hints.longest_match(@entries[index].signature.hints, file_name) is some(fit)
-        and fit > best_fit {
-      (winner, best_fit) = (index, fit)
+    invariant stands_out
+      == (best_fit > 0
+        and every other in leaders[..done] { other == winner or @fit(other, file_name) < best_fit })
+
+    fit = hints.longest_match(@entries[index].signature.hints, file_name) else 0
+    if fit > best_fit {
+      (winner, best_fit, stands_out) = (index, fit, true)
+    } else if fit == best_fit {
+      stands_out = false
     }
   }
 
-  (winner, if best_fit > 0 { :file_name } else { :listing_order })
+  (winner, if stands_out { :file_name } else { :listing_order })
 }
 
 fn Sniffer.evidence(self, data: View, statuses: [Status], winner: Size) -> List<Evidence> {
@@ -226,8 +232,12 @@ spec fn Sniffer.is_choice(
 
 spec fn Sniffer.fit(self, index: Int, file_name: [u8]) -> Int {
   entry = @entries.get(index) else return 0
+  hint_fit(entry.signature, file_name)
+}
+
+spec fn hint_fit(signature: Signature, file_name: [u8]) -> Int {
   if file_name.size > 1 << 48 { return 0 }  // Only a proof's lists can be this long.
-  hints.longest_match(entry.signature.hints, file_name) else 0
+  hints.longest_match(signature.hints, file_name) else 0
 }
 
 spec fn Sniffer.name_of(self, index: Int) -> Str { @entries.get(index)?.signature.name else "" }
@@ -239,19 +249,34 @@ spec fn Sniffer.is_evidence(self, evidence: [Evidence], index: Int, data: View) 
   }
 }
 
-internal spec fn are_listed_in_order(found: Match, signatures: [Signature]) -> Bool {
+internal spec fn are_listed_in_order(
+  found: Match,
+  signatures: [Signature],
+  file_name: [u8],
+) -> Bool {
   (every j in 0..found.tied_with.size {
     every i in 0..j {
       is_listed_before(signatures, found.tied_with[i], found.tied_with[j])
     }
   })
     and every rival in found.tied_with {
-      found.chosen_by == :file_name or is_listed_before(signatures, found.name, rival)
+      is_listed_before(signatures, found.name, rival)
+        or fits_better(signatures, found.name, rival, file_name)
     }
 }
 
 spec fn is_listed_before(signatures: [Signature], first: Str, second: Str) -> Bool {
   any j in 0..signatures.size {
     signatures[j].name == second and any i in 0..j { signatures[i].name == first }
+  }
+}
+
+spec fn fits_better(signatures: [Signature], first: Str, second: Str, file_name: [u8]) -> Bool {
+  opaque
+
+  any a in signatures {
+    a.name == first and any b in signatures {
+      b.name == second and hint_fit(a, file_name) > hint_fit(b, file_name)
+    }
   }
 }

@@ -114,10 +114,12 @@ internal proof fn ties_are_listed(
   file_name: [u8],
 ) {
   require sniffer.is_made_from(signatures), sniffer.is_best(found, data, file_name)
-  claim are_listed_in_order(found, signatures)
+  claim are_listed_in_order(found, signatures, file_name)
 
   prove every winner in 0..sniffer.entries.size {
-    if sniffer.reports(found, winner, data, file_name) { are_listed_in_order(found, signatures) }
+    if sniffer.reports(found, winner, data, file_name) {
+      are_listed_in_order(found, signatures, file_name)
+    }
   } by {
     report_is_listed(sniffer, signatures, found, winner, data, file_name)
   }
@@ -132,7 +134,7 @@ proof fn report_is_listed(
   file_name: [u8],
 ) {
   require sniffer.is_made_from(signatures), sniffer.reports(found, winner, data, file_name)
-  claim are_listed_in_order(found, signatures)
+  claim are_listed_in_order(found, signatures, file_name)
 
   spec leaders = ranking.all_leaders(sniffer.entries, data)
   spec rivals = leaders.filter(index => index != winner)
@@ -146,6 +148,14 @@ proof fn report_is_listed(
     leaders_are_listed(sniffer, signatures, a, b, data)
   }
 
+  prove every rival in leaders {
+    if sniffer.fit(winner, file_name) > sniffer.fit(rival, file_name) {
+      fits_better(signatures, sniffer.name_of(winner), sniffer.name_of(rival), file_name)
+    }
+  } by {
+    hints_are_kept(sniffer, signatures, winner, rival, file_name)
+  }
+
   prove leaders.strictly_sorted((a, b) => a < b)
   prove rivals.strictly_sorted((a, b) => a < b)
   prove every i, index in rivals { found.tied_with[i] == sniffer.name_of(index) }
@@ -156,6 +166,24 @@ proof fn leaders_are_listed(sniffer: Sniffer, signatures: [Signature], a: Int, b
   require sniffer.is_made_from(signatures), a < b
   require is_leader(sniffer.entries, a, data), is_leader(sniffer.entries, b, data)
   claim is_listed_before(signatures, sniffer.name_of(a), sniffer.name_of(b))
+}
+
+// Each entry has the name and the hints of one of the caller's signatures.
+proof fn hints_are_kept(
+  sniffer: Sniffer,
+  signatures: [Signature],
+  a: Int,
+  b: Int,
+  file_name: [u8],
+) {
+  require sniffer.is_made_from(signatures)
+  require 0 <= a < sniffer.entries.size, 0 <= b < sniffer.entries.size
+  require sniffer.fit(a, file_name) > sniffer.fit(b, file_name)
+  claim fits_better(signatures, sniffer.name_of(a), sniffer.name_of(b), file_name)
+
+  spec kept = sniffer.entries.map(entry => entry.signature)
+  prove kept[a] == sniffer.entries[a].signature and kept[b] == sniffer.entries[b].signature
+  prove signatures.has(kept[a]) and signatures.has(kept[b])
 }
 
 // Both matches report one of the same leaders, and each names all the rest.
