@@ -100,3 +100,10 @@ test "a sample agrees with a map from offsets to bytes" (steps: List<Step>) {
   expect sample.end == end
   for at in -1..60 { expect sample.get(at) == model.get(at) }
 }
+
+// This would run into the time limit if each block moved those after it.
+test "a million blocks can be given backward" {
+  var sample = Sample()
+  for at in reverse 0..1_000_000 { sample.add(at * 4, "abcd") }
+  expect sample.get(0) == 'a' and sample.extent() == 4_000_000
+}

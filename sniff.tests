@@ -170,3 +170,16 @@ test "a parent's bytes are asked for on behalf of its subtype" {
   family = [wanting("parent", 2), wanting("child", 5, 1, "parent")]
   expect first_request(family + [matching("a", 0), matching("a1", 0, "a")])?.at == 2
 }
+
+// This would run into the time limit if the search slowed down wherever two sectors meet.
+test "a boot sector is found in a blank disk that was read backward" {
+  blank = List.filled(512, u8(0))
+  boot = concat([blank[..510], "\x55\xaa"])
+  last = 16 << 20
+  var seen = Sample()
+  seen.add(last, boot)
+  for sector in reverse 0..last / 512 { seen.add(sector * 512, blank) }
+
+  sniffer = Sniffer([Signature { name: "disk", any_of: [[Test(boot, window: 1 << 30)]] }])
+  expect sniffer.sniff(seen) is :final(some(best)) and best.evidence[0].ranges[0].at == last
+}
