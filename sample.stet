@@ -104,11 +104,10 @@ pub fn Sample.get(self, at: Int) -> u8? {
   if piece.at <= at { piece.bytes[at - piece.at] } else { none }
 }
 
-// Returns bytes that have been seen from an offset on, which are empty only if the first one
-// hasn't. They may stop short of the next gap.
+// Returns all the bytes from an offset up to the next gap, in whatever order they were given.
 internal fn Sample.run(self, at: Int) -> [u8] {
-  claim result.is_empty() == (@byte(at) is none)
   claim every index, byte in result { @byte(at + index) == byte }
+  claim @byte(at + result.size) is none
 
   piece = @pieces.get(@piece_index(at)) else return []
   if piece.at <= at { piece.bytes[at - piece.at..] } else { [] }

@@ -98,7 +98,12 @@ test "a sample agrees with a map from offsets to bytes" (steps: List<Step>) {
   }
 
   expect sample.end == end
-  for at in -1..60 { expect sample.get(at) == model.get(at) }
+  for at in -1..60 {
+    expect sample.get(at) == model.get(at)
+    run = sample.run(at)
+    for index, byte in run { expect model.get(at + index) == byte }
+    expect not model.has(at + run.size)
+  }
 }
 
 // This would run into the time limit if each block moved those after it.

@@ -35,9 +35,10 @@ pub fn View.get(self, at: Int) -> u8? {
   }
 }
 
-// Returns bytes that have been seen from an offset on, which may stop short of the next gap.
+// Returns all the bytes from an offset up to the next gap. A search is only fast within a run.
 pub fn View.run(self, at: Size) -> [u8] {
   claim every index, byte in result { @byte(at + index) == byte }
+  claim @byte(at + result.size) is none
 
   match self {
     :whole(bytes) => bytes[min(at, bytes.size)..]
