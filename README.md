@@ -74,8 +74,9 @@ lead far ahead, so if you can't seek, set yourself a limit, and then use the mat
 with `:needs`. A call fails if it contradicts the sample, as when a file changes while you read it.
 
 Each `sniff` tests the table afresh, so read all of a range before you call it again. A search takes
-linear time, but it can take the window's size times the pattern's if it has a mask, or where the
-sample has gaps or was filled out of order in small pieces.
+linear time, in whatever order the bytes came. With a mask it can take the window's size times the
+pattern's, and each gap in the sample can cost it the square of the pattern's size. Adding bytes in
+a random order slows down once there are tens of thousands of gaps.
 
 ## What's proved
 For every table and all data:

@@ -1,5 +1,7 @@
 // The parts of some data that have been seen so far, and what's known about where it ends.
 
+import ./piece { Piece }
+
 // No offset reaches this, so it stands for an end that isn't known yet.
 pub const max_size = 1 << 56
 
@@ -18,23 +20,20 @@ pub Contradiction is Shown {
   }
 }
 
-type Piece { at: Size, bytes: List<u8> }
-
-fn Piece.end(self) -> Int { @at + @bytes.size }
-
 pub type Sample {
-  pieces: List<Piece>,
+  // A pass over the data in either direction mostly adds and removes pieces near one end.
+  pieces: Deque<Piece>,
 
   // The data has no byte at this offset or after it. It may turn out to end sooner.
   pub readonly end: Size,
 }
-  claim are_in_order(@pieces)
-  claim every piece in @pieces { piece.at + piece.bytes.size <= @end }
+  claim are_in_order(@pieces.items())
+  claim every piece in @pieces.items() { piece.end() <= @end }
 
 pub fn Sample.new() -> Sample {
   claim result.end == 1 << 56 and every at: Int { result.byte(at) is none }
 
-  Sample { pieces: [], end: max_size }
+  Sample { pieces: Deque(), end: max_size }
 }
 
 // Records bytes that were read at an offset. They may overlap earlier ones, if they agree with
@@ -101,7 +100,7 @@ pub fn Sample.get(self, at: Int) -> u8? {
   claim result == @byte(at)
 
   piece = try @pieces.get(@piece_index(at))
-  if piece.at <= at { piece.bytes[at - piece.at] } else { none }
+  if piece.at <= at { piece.bytes()[at - piece.at] } else { none }
 }
 
 // Returns all the bytes from an offset up to the next gap, in whatever order they were given.
@@ -110,15 +109,28 @@ internal fn Sample.run(self, at: Int) -> [u8] {
   claim @byte(at + result.size) is none
 
   piece = @pieces.get(@piece_index(at)) else return []
-  if piece.at <= at { piece.bytes[at - piece.at..] } else { [] }
+  if piece.at <= at { piece.bytes()[at - piece.at..] } else { [] }
 }
 
 // Returns the index of the piece that holds an offset, or else of the first one after it.
 fn Sample.piece_index(self, at: Int) -> Size {
   claim result <= @pieces.size
-  claim every index, piece in @pieces { (index < result) == (piece.at + piece.bytes.size <= at) }
+  claim every index, piece in @pieces.items() { (index < result) == (piece.end() <= at) }
 
-  @pieces.partition_point(piece => piece.end() <= at)
+  var low = 0, high = @pieces.size
+  while low < high {
+    invariant 0 <= low <= high <= @pieces.size
+    invariant every index, piece in @pieces.items() {
+      (index >= low or piece.end() <= at) and (index < high or piece.end() > at)
+    }
+
+    decreases high - low
+
+    middle = (low + high) / 2
+    if @pieces[middle].end() <= at { low = middle + 1 } else { high = middle }
+  }
+
+  low
 }
 
 // Returns the first offset at which the bytes differ from those that have been seen.
@@ -127,10 +139,17 @@ fn Sample.first_change(self, at: Size, bytes: [u8]) -> Size? {
   claim if result is some(changed) { @first_differs(at, bytes, changed) }
 
   for index in @piece_index(at)..@pieces.size {
+    // The bytes agree with each piece so far.
+    invariant every done in @pieces.items()[..index] {
+      every offset in max(at, done.at)..min(at + bytes.size, done.end()) {
+        done.bytes()[offset - done.at] == bytes[offset - at]
+      }
+    }
+
     piece = @pieces[index]
     if piece.at >= at + bytes.size { break }
     for offset in max(at, piece.at)..min(at + bytes.size, piece.end()) {
-      if piece.bytes[offset - piece.at] != bytes[offset - at] { return offset }
+      if piece.bytes()[offset - piece.at] != bytes[offset - at] { return offset }
     }
   }
 
@@ -144,10 +163,17 @@ fn Sample.fill_gap(edit self, at: Size, bytes: [u8]) -> Size {
 
   index = @piece_index(at)
   count = if @pieces.get(index) is some(next) { min(bytes.size, next.at - at) } else { bytes.size }
+  meets_next = @pieces.get(index)?.at == at + count
   if index > 0 and @pieces[index - 1].end() == at {
-    @pieces[index - 1].bytes.extend(bytes[..count])
+    @pieces[index - 1].append(bytes[..count])
+    if meets_next {
+      next = @pieces.remove(index)
+      @pieces[index - 1].join(next)
+    }
+  } else if meets_next {
+    @pieces[index].prepend(bytes[..count])
   } else {
-    @pieces.insert(index, Piece { at, bytes: bytes[..count] })
+    @pieces.insert(index, Piece(at, bytes[..count]))
   }
 
   count
@@ -156,7 +182,7 @@ fn Sample.fill_gap(edit self, at: Size, bytes: [u8]) -> Size {
 // The claims are written in terms of these definitions.
 
 // The byte that has been seen at an offset.
-pub spec fn Sample.byte(self, at: Int) -> u8? { byte_in(@pieces, at) }
+pub spec fn Sample.byte(self, at: Int) -> u8? { byte_in(@pieces.items(), at) }
 
 // Whether this is the sample `before` with these bytes, and no others, added.
 pub spec fn Sample.is_with(self, before: Sample, at: Int, bytes: [u8]) -> Bool {
@@ -191,14 +217,14 @@ spec fn Sample.first_differs(self, at: Int, bytes: [u8], changed: Int) -> Bool {
     and every offset in at..changed { @byte(offset) is none or @byte(offset) == bytes[offset - at] }
 }
 
-// Pieces aren't empty and don't overlap, but they may touch.
+// Pieces aren't empty, and there's a gap between each and the next.
 spec fn are_in_order(pieces: [Piece]) -> Bool {
   every i, piece in pieces {
-    piece.bytes.size > 0 and every j in 0..i { pieces[j].at + pieces[j].bytes.size <= piece.at }
+    piece.at < piece.end() and every j in 0..i { pieces[j].end() < piece.at }
   }
 }
 
 spec fn byte_in(pieces: [Piece], at: Int) -> u8? {
-  index = try pieces.find_where(piece => piece.at <= at < piece.at + piece.bytes.size)
-  pieces[index].bytes[at - pieces[index].at]
+  index = try pieces.find_where(piece => piece.at <= at < piece.end())
+  pieces[index].bytes()[at - pieces[index].at]
 }

@@ -112,3 +112,29 @@ test "a million blocks can be given backward" {
   for at in reverse 0..1_000_000 { sample.add(at * 4, "abcd") }
   expect sample.get(0) == 'a' and sample.extent() == 4_000_000
 }
+
+// This would run into the time limit if closing a gap copied the larger of its two neighbors.
+test "a million gaps can be closed beside a growing run, going either way" {
+  var sample = Sample()
+  is_backward = each(false, true)
+  for step in 0..1_000_000 {
+    block = if is_backward { 999_999 - step } else { step }
+    sample.add(block * 4 + 1, "bc")
+    sample.add(block * 4, "abcd")
+  }
+
+  expect sample.run(0) == "abcd".repeat(1_000_000).bytes
+}
+
+// This would run into the time limit if closing a gap moved all the pieces after it.
+test "a million blocks can be given in two passes, going either way" {
+  var sample = Sample()
+  is_backward = each(false, true)
+  for pass in 0..2 {
+    for step in pass..1_000_000 by 2 {
+      sample.add(4 * if is_backward { 999_999 - step } else { step }, "abcd")
+    }
+  }
+
+  expect sample.run(0) == "abcd".repeat(1_000_000).bytes
+}
