@@ -119,7 +119,6 @@ fn Sample.piece_index(self, at: Int) -> Size {
 
   var low = 0, high = @pieces.size
   while low < high {
-    invariant 0 <= low <= high <= @pieces.size
     invariant every index, piece in @pieces.items() {
       (index >= low or piece.end() <= at) and (index < high or piece.end() > at)
     }

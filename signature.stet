@@ -93,6 +93,7 @@ fn check_all(tests: [Test], view: View) -> Progress {
 
   var need: Range? = none
   for done, byte_test in tests {
+    // The request comes from one of the tests so far.
     invariant if need is some(range) {
       any index in 0..done { tests[index].answer(view) == :open(range.at, range.size) }
     }

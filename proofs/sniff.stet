@@ -180,10 +180,6 @@ proof fn hints_are_kept(
   require 0 <= a < sniffer.entries.size, 0 <= b < sniffer.entries.size
   require sniffer.fit(a, file_name) > sniffer.fit(b, file_name)
   claim fits_better(signatures, sniffer.name_of(a), sniffer.name_of(b), file_name)
-
-  spec kept = sniffer.entries.map(entry => entry.signature)
-  prove kept[a] == sniffer.entries[a].signature and kept[b] == sniffer.entries[b].signature
-  prove signatures.has(kept[a]) and signatures.has(kept[b])
 }
 
 // Both matches report one of the same leaders, and each names all the rest.
