@@ -10,6 +10,14 @@
   earlier part of a search window, or of a type that might tie.
 - **What if a tie is left after the hints?** The type that was listed first is reported, and the
   verdict says so and names the others.
+- **Should an exact name beat a wildcard?** Here only a hint's length counts, so for "Makefile" the
+  hint `makefile*` beats `makefile`.
+- **Should the match so far count a search whose bytes are in sight?** Here it doesn't while an
+  earlier place in the window is unseen. So "%PDF-" at offset 100, with nothing before it, gives no
+  match so far, though the data has to be of that type.
+- **Should `sniff` be cheap to call after every chunk of a stream?** Here it keeps nothing between
+  calls, so each search starts again. Resuming would take a value that the caller keeps for each
+  file, beside the sample.
 
 ## Rules that must always hold
 1. A final verdict never changes when more bytes arrive, in whatever order they come.

@@ -67,16 +67,18 @@ A match's `evidence` says, for the type and each ancestor, which alternative pas
 |-|-|
 | `seen.add(at, bytes)` | Bytes from anywhere, in any order. They needn't be just those asked for. |
 | `seen.end_at(offset)` | The data's size, or any offset at which a read returned nothing. |
-| `seen.push(bytes)`, `seen.finish()` | The next chunk of a stream, and its end. |
+| `seen.push(bytes)`, `seen.finish()` | The next chunk of a stream, and its end. Both count from the furthest byte seen, even one given by `add`. |
 
 A sample keeps every byte that it's given, since a pointer may lead backward. A pointer can also
 lead far ahead, so if you can't seek, set yourself a limit, and then use the match so far that comes
 with `:needs`. A call fails if it contradicts the sample, as when a file changes while you read it.
 
-Each `sniff` tests the table afresh, so read all of a range before you call it again. A search takes
-linear time, in whatever order the bytes came. With a mask it can take the window's size times the
-pattern's, and each gap in the sample can cost it the square of the pattern's size. Adding bytes in
-a random order slows down once there are tens of thousands of gaps.
+Each `sniff` tests the table afresh, so read all of a range before you call it again. If you call it
+after every chunk of a stream instead, a wide search takes time in the square of the stream's size.
+
+A search takes linear time, in whatever order the bytes came. With a mask it can take the window's
+size times the pattern's, and each gap in the sample can cost it the square of the pattern's size.
+Adding bytes in a random order slows down once there are tens of thousands of gaps.
 
 ## What's proved
 For every table and all data:
@@ -112,7 +114,8 @@ out. No rule rests on a check at run time.
 - Which fault a refused table or test is blamed on, and the wording of all messages.
 - That requests only move forward if the table has no pointers.
 - Speed. test/large.stet runs 64 MB of data and 10,000 signatures, and checks the answers. It prints
-  the times but sets no limit on them, so it only notices a slowdown that's drastic.
+  the times but sets no limit on them, so it only notices a slowdown that's drastic. The same goes
+  for the tests that give a million blocks out of order.
 - The demo's loop and some of its formats.
 
 The tests also compare verdicts, requests and hints with plain models, on random tables of up to 40
