@@ -47,8 +47,7 @@ proof fn best_lasts(
   require sniffer.is_best(first, before, file_name), sniffer.is_best(second, after, file_name)
   claim first == second
 
-  ranking.decision_lasts(sniffer.entries, before, after)
-  prove ranking.all_leaders(sniffer.entries, before) == ranking.all_leaders(sniffer.entries, after)
+  leaders_last(sniffer.entries, before, after)
   if first is some(a) and second is some(b) {
     spec indexes = range_list(0, sniffer.entries.size)
     spec winner = indexes.find_where(index => sniffer.reports(a, index, before, file_name))
@@ -59,6 +58,20 @@ proof fn best_lasts(
       report_lasts(sniffer, before, after, file_name, a, i, b, j)
     }
   }
+}
+
+proof fn leaders_last(entries: [Entry], before: View, after: View) {
+  require after.extends(before), is_decided(entries, before)
+  claim ranking.all_leaders(entries, before) == ranking.all_leaders(entries, after)
+
+  ranking.decision_lasts(entries, before, after)
+
+  // The same types lead in both views. Citing this spares the prover a long search.
+  filter_same(
+    range_list(0, entries.size),
+    index => is_leader(entries, index, before),
+    index => is_leader(entries, index, after),
+  )
 }
 
 proof fn report_lasts(
