@@ -52,6 +52,8 @@ proof fn best_lasts(
     spec indexes = range_list(0, sniffer.entries.size)
     spec winner = indexes.find_where(index => sniffer.reports(a, index, before, file_name))
     spec other = indexes.find_where(index => sniffer.reports(b, index, after, file_name))
+
+    // Each match reports some type, so both searches find one.
     prove every index in 0..sniffer.entries.size { indexes[index] == index }
     prove winner is not none and other is not none
     if winner is some(i) and other is some(j) {
