@@ -66,7 +66,8 @@ A match's `evidence` says, for the type and each ancestor, which alternative pas
 | Call | Use |
 |-|-|
 | `seen.add(at, bytes)` | Bytes from anywhere, in any order. They needn't be just those asked for. |
-| `seen.end_at(offset)` | The data's size, or any offset at which a read returned nothing. |
+| `seen.set_size(size)` | The data's exact size, such as an upload's declared length. `seen.size()` returns it, if it's known in this or another way. |
+| `seen.end_at(offset)` | Any offset at which a read returned nothing. It's only a bound on the size. |
 | `seen.push(bytes)`, `seen.finish()` | The next chunk of a stream, and its end. Both count from the furthest byte seen, even one given by `add`. |
 
 A sample keeps every byte that it's given, since a pointer may lead backward. A pointer can also

@@ -5,7 +5,7 @@ import ./sniff { Sample, Signature, Sniffer }
 import ./view { View }
 
 // Every way in which a caller can change a sample.
-pub type Arrival = add(Size, List<u8>) | push(List<u8>) | end_at(Size) | finish
+pub type Arrival = add(Size, List<u8>) | push(List<u8>) | end_at(Size) | set_size(Size) | finish
 
 fn apply(edit seen: Sample, arrival: Arrival) {
   claim View.partial(seen).extends(:partial(old seen))
@@ -14,8 +14,45 @@ fn apply(edit seen: Sample, arrival: Arrival) {
     :add(at, bytes) => seen.add(at, bytes)
     :push(bytes) => seen.push(bytes)
     :end_at(end) => seen.end_at(end)
+    :set_size(size) => seen.set_size(size)
     :finish => seen.finish()
   }
+}
+
+// A known size never changes, whatever arrives later, and whether or not the sample accepts it.
+pub fn known_size_lasts(before: Sample, arrivals: [Arrival]) -> Bool {
+  claim result
+
+  var after = copy before
+  for arrival in arrivals {
+    invariant View.partial(after).extends(:partial(before))
+
+    apply(edit after, arrival) catch _ {}
+  }
+
+  before.size() is none or after.size() == before.size()
+}
+
+// A sample accepts all that's true of a file, and never takes a mere bound for the file's size.
+pub fn known_size_is_right(file: [u8], arrivals: [Arrival]) -> Bool {
+  claim succeeds and result
+
+  var seen = Sample()
+  for arrival in arrivals {
+    invariant View.whole(file).extends(:partial(seen))
+
+    is_true = match arrival {
+      :add(at, bytes) => file.slice(at, at + bytes.size) == bytes[..]
+      :push(bytes) => file.slice(seen.extent(), seen.extent() + bytes.size) == bytes[..]
+      :end_at(end) => end >= file.size
+      :set_size(size) => size == file.size
+      :finish => seen.extent() == file.size
+    }
+
+    if is_true { apply(edit seen, arrival) }
+  }
+
+  seen.size() is none or seen.size() == file.size
 }
 
 // A final verdict never changes, whatever arrives later, and whether or not the sample accepts it.

@@ -11,11 +11,19 @@ pub type Contradiction =
   | changed_byte(Size)   // The byte at this offset was given before, with another value.
   | byte_past_end(Size)  // There would be a byte at this offset, though the data ends before it.
 
+  // Each of these holds what the sample knew, and then the size or the bound that it was given.
+  | changed_size(Size, Size)     // The size is known, and this would make it another.
+  | size_past_bound(Size, Size)  // There's a bound, and this size is larger.
+  | size_too_small(Size, Size)   // There's a byte at this offset, and this size leaves it out.
+
 pub Contradiction is Shown {
   fn text(self) -> Text {
     match self {
       :changed_byte(at) => "the byte at offset {at} has changed"
       :byte_past_end(at) => "there's a byte at offset {at}, which is past the end of the data"
+      :changed_size(known, given) => "the data has {known} bytes, so it can't end at offset {given}"
+      :size_past_bound(end, size) => "the data ends by offset {end}, so its size can't be {size}"
+      :size_too_small(at, size) => "there's a byte at offset {at}, so the size can't be {size}"
     }
   }
 }
@@ -24,16 +32,19 @@ pub type Sample {
   // A pass over the data in either direction mostly adds and removes pieces near one end.
   pieces: Deque<Piece>,
 
-  // The data has no byte at this offset or after it. It may turn out to end sooner.
+  // The data has no byte at this offset or after it. It may turn out to end sooner, unless the
+  // size is known.
   pub readonly end: Size,
+  is_size_stated: Bool,
 }
   claim are_in_order(@pieces.items())
   claim every piece in @pieces.items() { piece.end() <= @end }
 
 pub fn Sample.new() -> Sample {
   claim result.end == 1 << 56 and every at: Int { result.byte(at) is none }
+  claim result.known_size() is none
 
-  Sample { pieces: Deque(), end: max_size }
+  Sample { pieces: Deque(), end: max_size, is_size_stated: false }
 }
 
 // Records bytes that were read at an offset. They may overlap earlier ones, if they agree with
@@ -66,23 +77,66 @@ pub fn Sample.push(edit self, bytes: [u8]) fails Contradiction {
   @add(@extent(), bytes)
 }
 
-// Records that there's no byte at this offset or after it. Give it the data's size if you know
-// that, or else any offset at which a read returned nothing.
+// Records that there's no byte at this offset or after it, as when a read there returned nothing.
+// That's only a bound. If you know the data's size, use `set_size`.
 pub fn Sample.end_at(edit self, end: Size) fails Contradiction {
-  claim succeeds == ((old self).extent() <= end)
+  claim succeeds == ((old self).extent() <= end and ((old self).known_size() else 0) <= end)
   claim @end == if succeeds { min(old @end, end) } else { old @end }
   claim every at: Int { @byte(at) == (old self).byte(at) }
-  claim if fails problem { problem is :byte_past_end(at) and at == @extent() - 1 }
+  claim @is_size_stated == old @is_size_stated and (succeeds or self == old self)
+  claim if fails problem {
+    if @is_size_stated {
+      problem == :changed_size(@end, end)
+    } else {
+      problem is :byte_past_end(at) and at == @extent() - 1
+    }
+  }
 
+  if @is_size_stated and end < @end { fail :changed_size(@end, end) }
   if @extent() > end { fail :byte_past_end(@extent() - 1) }
   @end = min(@end, end)
 }
 
-// Records that a stream has ended, so that the furthest byte seen so far is its last.
-pub fn Sample.finish(edit self) {
-  claim @end == (old self).extent() and every at: Int { @byte(at) == (old self).byte(at) }
+// Records the data's exact size, such as a file's or an upload's declared length.
+pub fn Sample.set_size(edit self, size: Size) fails Contradiction {
+  claim succeeds
+    == ((old self).extent() <= size <= old @end and ((old self).known_size() else size) == size)
 
-  @end = @extent()
+  claim if succeeds { @is_size_stated and @end == size } else { self == old self }
+  claim every at: Int { @byte(at) == (old self).byte(at) }
+  claim if fails problem {
+    match problem {
+      :changed_size(known, given) => given == size and @known_size() == known and known != size
+      :size_past_bound(end, given) => given == size and end == @end and end < size
+      :size_too_small(at, given) => given == size and at == @extent() - 1 and size <= at
+      :changed_byte(_) | :byte_past_end(_) => false
+    }
+  }
+
+  if @size() is some(known) and known != size { fail :changed_size(known, size) }
+  if size > @end { fail :size_past_bound(@end, size) }
+  if size < @extent() { fail :size_too_small(@extent() - 1, size) }
+  @end = size
+  @is_size_stated = true
+}
+
+// Records that a stream has ended, so that the furthest byte seen so far is its last.
+pub fn Sample.finish(edit self) fails Contradiction {
+  spec last = (old self).extent()
+
+  claim succeeds == (((old self).known_size() else last) == last)
+  claim if succeeds { @end == last and @known_size() == last } else { self == old self }
+  claim every at: Int { @byte(at) == (old self).byte(at) }
+  claim if fails problem { problem == :changed_size(@end, @extent()) }
+
+  @end_at(@extent())
+}
+
+// Returns the data's exact size, if that's known.
+pub fn Sample.size(self) -> Size? {
+  claim result == @known_size()
+
+  if @is_size_stated or @extent() == @end { @end } else { none }
 }
 
 // Returns the offset just after the furthest byte that has been seen.
@@ -183,9 +237,14 @@ fn Sample.fill_gap(edit self, at: Size, bytes: [u8]) -> Size {
 // The byte that has been seen at an offset.
 pub spec fn Sample.byte(self, at: Int) -> u8? { byte_in(@pieces.items(), at) }
 
+// A bound is the size if it was stated to be, or is 0, or has a byte just before it.
+pub spec fn Sample.known_size(self) -> Int? {
+  if @is_size_stated or @end == 0 or @byte(@end - 1) is not none { @end } else { none }
+}
+
 // Whether this is the sample `before` with these bytes, and no others, added.
 pub spec fn Sample.is_with(self, before: Sample, at: Int, bytes: [u8]) -> Bool {
-  @end == before.end and every offset: Int {
+  @end == before.end and @is_size_stated == before.is_size_stated and every offset: Int {
     @byte(offset)
       == if at <= offset < at + bytes.size { some(bytes[offset - at]) } else { before.byte(offset) }
   }
@@ -207,6 +266,7 @@ spec fn Sample.is_fault(self, problem: Contradiction, at: Int, bytes: [u8]) -> B
     :byte_past_end(offset) =>
       at <= offset < at + bytes.size and offset >= @end and (offset == at or offset - 1 < @end)
     :changed_byte(offset) => at + bytes.size <= @end and @first_differs(at, bytes, offset)
+    :changed_size(_, _) | :size_past_bound(_, _) | :size_too_small(_, _) => false
   }
 }
 

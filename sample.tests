@@ -54,6 +54,73 @@ test "an empty read past the end is harmless, and can't move the end back out" {
   expect sample.end == 6 and sample.extent() == 0
 }
 
+test "a bound is only the size once it's 0, or the byte before it has been seen" {
+  var sample = Sample()
+  sample.add(299, "z")
+  sample.end_at(1000)
+  expect sample.size() is none
+  sample.end_at(300)
+  expect sample.size() == 300
+
+  var other = Sample()
+  other.end_at(300)
+  expect other.size() is none
+  if each(true, false) { other.add(299, "z") } else { other.end_at(0) }
+  expect other.size() == other.end
+}
+
+test "a finished stream has a size, even if it's empty or ends short of a bound" {
+  var sample = Sample()
+  bytes = each("", "abc")
+  sample.end_at(10)
+  sample.push(bytes)
+  sample.finish()
+  expect sample.size() == bytes.size
+  expect sample.set_size(4) fails :changed_size(known, 4) and known == bytes.size
+}
+
+test "what contradicts a stated size is refused, and changes nothing" {
+  var sample = Sample()
+  sample.set_size(300)
+  sample.push([0; 200])
+  before = copy sample
+  expect sample.set_size(301) fails :changed_size(300, 301)
+  expect sample.set_size(299) fails :changed_size(300, 299)
+  expect sample.end_at(299) fails :changed_size(300, 299)
+  expect sample.end_at(100) fails :changed_size(300, 100)
+  expect sample.add(300, "x") fails :byte_past_end(300)
+  expect sample.finish() fails :changed_size(300, 200)
+  expect sample == before
+
+  sample.set_size(300)
+  sample.end_at(1000)
+  sample.push([0; 100])
+  sample.finish()
+  expect sample.size() == 300
+}
+
+test "a size has to be within the bound, and take in every byte that has been seen" {
+  var sample = Sample()
+  sample.end_at(200)
+  expect sample.set_size(300) fails :size_past_bound(200, 300)
+  sample.add(99, "z")
+  before = copy sample
+  expect sample.set_size(99) fails :size_too_small(99, 99)
+  expect sample == before
+
+  size = each(100, 150, 200)
+  sample.set_size(size)
+  expect sample.size() == size and sample.end == size
+}
+
+test "a refusal about the size says which numbers disagree" {
+  expect "{Contradiction.changed_size(3, 2)}" == "the data has 3 bytes, so it can't end at offset 2"
+  expect "{Contradiction.size_past_bound(2, 3)}"
+    == "the data ends by offset 2, so its size can't be 3"
+  expect "{Contradiction.size_too_small(3, 2)}"
+    == "there's a byte at offset 3, so the size can't be 2"
+}
+
 test "the largest offset can hold a byte" {
   var sample = Sample()
   sample.add(max_size - 1, "z")
@@ -103,6 +170,44 @@ test "a sample agrees with a map from offsets to bytes" (steps: List<Step>) {
     run = sample.run(at)
     for index, byte in run { expect model.get(at + index) == byte }
     expect not model.has(at + run.size)
+  }
+}
+
+type Fact = byte_at(Near) | bound(Near) | size(Near) | finished
+
+// The model keeps every size that the data could still have, of which 30 stands for all large ones.
+test "a call is refused just if no size fits it, and a size is known just if only one does" (
+  facts: List<Fact>,
+) {
+  var sample = Sample(), sizes = List.filled_by(31, size => size), extent = 0
+  for fact in facts {
+    left = sizes.filter(size => match fact {
+      :byte_at(at) => size > at
+      :bound(end) => size <= end
+      :size(stated) => size == stated
+      :finished => size == extent
+    })
+
+    before = copy sample
+    if left.is_empty() {
+      expect tell(edit sample, fact) fails _
+      expect sample == before
+    } else {
+      tell(edit sample, fact)
+      sizes = left
+      if fact is :byte_at(at) { extent = max(extent, at + 1) }
+    }
+
+    expect sample.size() == if sizes.size == 1 { sizes.first() } else { none }
+  }
+}
+
+fn tell(edit sample: Sample, fact: Fact) {
+  match fact {
+    :byte_at(at) => sample.add(at, "x")
+    :bound(end) => sample.end_at(end)
+    :size(size) => sample.set_size(size)
+    :finished => sample.finish()
   }
 }
 

@@ -25,6 +25,16 @@ pub fn View.end(self) -> Size {
   }
 }
 
+// Returns the data's exact size, if that's known.
+pub fn View.size(self) -> Size? {
+  claim result == @known_size()
+
+  match self {
+    :whole(bytes) => bytes.size
+    :partial(sample) => sample.size()
+  }
+}
+
 // Returns the byte at an offset, if it has been seen.
 pub fn View.get(self, at: Int) -> u8? {
   claim result == @byte(at)
@@ -69,6 +79,15 @@ pub spec fn View.byte(self, at: Int) -> u8? {
   }
 }
 
+pub spec fn View.known_size(self) -> Int? {
+  claim result is none or result == @end()
+
+  match self {
+    :whole(bytes) => bytes.size
+    :partial(sample) => sample.known_size()
+  }
+}
+
 pub spec fn View.has_all(self, from: Int, to: Int) -> Bool {
   every at in from..to { @byte(at) is not none }
 }
@@ -88,6 +107,7 @@ pub spec fn View.first_unseen(self, from: Int, to: Int) -> Int? {
 // Whether this view knows all that an earlier one did. A whole file extends each sample of it.
 pub spec fn View.extends(self, earlier: View) -> Bool {
   @end() <= earlier.end()
+    and (earlier.known_size() is none or @known_size() == earlier.known_size())
     and every at in 0..earlier.end() { earlier.byte(at) is none or @byte(at) == earlier.byte(at) }
 }
 
