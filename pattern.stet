@@ -47,12 +47,56 @@ pub fn Pattern.search(self, view: View, from: Size, to: Size) -> Outcome {
   :absent
 }
 
+// Looks for the last match that lies wholly between the offsets `from` and `to`.
+pub fn Pattern.search_backward(self, view: View, from: Size, to: Size) -> Outcome {
+  require to <= view.end()
+  claim result.gives(@last_place(view, from, to), view)
+
+  var end = to
+  while end - @bytes.size >= from {
+    invariant end <= to
+      and every later in end - @bytes.size + 1..to - @bytes.size + 1 { @is_ruled_out(view, later) }
+
+    decreases end
+
+    start = end - @bytes.size
+    run = view.run_before(end).last_items(end - from)
+    if run.size >= @bytes.size {
+      proof run_decides(self, view, end - run.size, run)
+      if @find_last_in(run) is some(index) { return :found(end - run.size + index) }
+      end -= run.size - @bytes.size + 1
+    } else if @is_contradicted(view, start) {
+      end -= 1
+    } else {
+      // The request stops at any byte that has been seen, since it has to begin at a missing one.
+      gap = view.last_gap(start, end) else return :found(start)
+      size = max(first_request, to - (gap + 1))
+      at = view.gap_start(max(from, gap + 1 - size), gap)
+      return :needs(Range { at, size: gap + 1 - at })
+    }
+  }
+
+  :absent
+}
+
 fn Pattern.find_in(self, run: [u8]) -> Size? {
   claim if result is some(start) { @occurs(run, start) }
   claim every start in 0..(result else run.size) { not @occurs(run, start) }
 
   if @mask.is_empty() { return run.find_bytes(@bytes) }
   for start in 0..run.size - @bytes.size + 1 {
+    if @begins(run[start..]) { return start }
+  }
+
+  none
+}
+
+fn Pattern.find_last_in(self, run: [u8]) -> Size? {
+  claim if result is some(start) { @occurs(run, start) }
+  claim every start in (result else -1) + 1..run.size { not @occurs(run, start) }
+
+  if @mask.is_empty() { return run.find_last_bytes(@bytes) }
+  for start in reverse 0..run.size - @bytes.size + 1 {
     if @begins(run[start..]) { return start }
   }
 
@@ -128,6 +172,43 @@ spec fn Pattern.is_first_candidate(self, view: View, from: Int, to: Int, at: Int
     and every earlier in from..at { @is_ruled_out(view, earlier) }
 }
 
+// Going backward, the last such place decides. The request is for the unseen bytes that lead up to
+// its last gap, in the window: at most 64 KB of them, or as many as lie after that gap.
+pub spec fn Pattern.last_place(self, view: View, from: Int, to: Int) -> Answer {
+  claim match result {
+    :at(at) => @is_last_candidate(view, from, to, at) and @is_at(view, at)
+    :open(_, _) => any at in from..to {
+      @is_last_candidate(view, from, to, at) and not @is_at(view, at)
+    }
+    :nowhere => every at in from..to - @bytes.size + 1 { @is_ruled_out(view, at) }
+  }
+
+  start = @last_candidate(view, from, to) else return :nowhere
+  gap = view.last_unseen(start, start + @bytes.size) else return :at(start)
+  end = gap + 1
+  at = view.unseen_since(max(from, end - max(65_536, to - end)), gap)
+  :open(at, end - at)
+}
+
+spec fn Pattern.last_candidate(self, view: View, from: Int, to: Int) -> Int? {
+  decreases max(0, to - from)
+  claim if result is some(at) {
+    @is_last_candidate(view, from, to, at)
+  } else {
+    every at in from..to - @bytes.size + 1 { @is_ruled_out(view, at) }
+  }
+
+  start = to - @bytes.size
+  if start < from { return none }
+  if @is_ruled_out(view, start) { @last_candidate(view, from, to - 1) } else { start }
+}
+
+spec fn Pattern.is_last_candidate(self, view: View, from: Int, to: Int, at: Int) -> Bool {
+  from <= at <= to - @bytes.size
+    and not @is_ruled_out(view, at)
+    and every later in at + 1..to - @bytes.size + 1 { @is_ruled_out(view, later) }
+}
+
 spec fn Pattern.is_at(self, view: View, start: Int) -> Bool {
   every index in 0..@bytes.size {
     view.byte(start + index) is some(byte) and @fits(index, byte)
@@ -157,6 +238,27 @@ pub proof fn search_lasts(pattern: Pattern, earlier: View, later: View, from: In
   spec before = pattern.first_place(earlier, from, min(to, earlier.end()))
 
   claim before is :open(_, _) or pattern.first_place(later, from, min(to, later.end())) == before
+
+  prove every start: Int {
+    if pattern.is_ruled_out(earlier, start) { pattern.is_ruled_out(later, start) }
+  }
+
+  if before is :at(at) { place_lasts(pattern, earlier, later, at) }
+}
+
+// Going backward, the window has to stay where it is, as it does once the size is known.
+pub proof fn backward_search_lasts(
+  pattern: Pattern,
+  earlier: View,
+  later: View,
+  from: Int,
+  to: Int,
+) {
+  require later.extends(earlier)
+
+  spec before = pattern.last_place(earlier, from, to)
+
+  claim before is :open(_, _) or pattern.last_place(later, from, to) == before
 
   prove every start: Int {
     if pattern.is_ruled_out(earlier, start) { pattern.is_ruled_out(later, start) }

@@ -1,13 +1,17 @@
 import ./sample { Sample }
 
-// Searches a sample in which each "?" is a byte that hasn't been seen. The data may go on.
-fn search_partial(pattern: Str, seen: Str, from: Size, to: Size) -> Outcome {
+// Makes a sample in which each "?" is a byte that hasn't been seen. The data may go on.
+fn with_gaps(seen: Str) -> Sample {
   var sample = Sample()
   for at, byte in reverse seen.bytes {
     if byte != '?' { sample.add(at, [byte]) }
   }
 
-  Pattern(pattern, []).search(:partial(sample), from, to)
+  sample
+}
+
+fn search_partial(pattern: Str, seen: Str, from: Size, to: Size) -> Outcome {
+  Pattern(pattern, []).search(:partial(with_gaps(seen)), from, to)
 }
 
 test "the first match that lies wholly in the window is found" {
@@ -46,6 +50,44 @@ test "requests for a huge window double in size" {
     :needs(range) = Pattern("x", []).search(:partial(sample), 0, 1 << 40) else panic("no request")
     sample.add(range.at, List.filled(range.size, u8(0)))
     sizes.push(range.size / 1024)
+  }
+
+  expect sizes == [64, 64, 128, 256]
+}
+
+test "going backward, the last match that lies wholly in the window is found" {
+  pattern = Pattern("ab", each("", "\x7f\x7f"))
+  view = View.whole("ab-ab-ab")
+  expect pattern.search_backward(view, 0, 8) == :found(6)
+  expect pattern.search_backward(view, 0, 7) == :found(3)
+  expect pattern.search_backward(view, 3, 7) == :found(3)
+  expect pattern.search_backward(view, 4, 7) == :absent
+  expect pattern.search_backward(view, 9, 8) == :absent
+}
+
+fn search_back(pattern: Str, seen: Str, from: Size = 0) -> Outcome {
+  Pattern(pattern, []).search_backward(:partial(with_gaps(seen)), from, seen.size)
+}
+
+// A gap after a match only matters if a later match could use it.
+expect search_back("abc", "abcx?x") == :found(0)
+expect search_back("abc", "abca?c") == :needs(Range { at: 4, size: 1 })
+expect search_back("abc", "?x?x") == :absent
+
+// A request ends at the last byte that matters, and goes back to a seen byte or the window's start.
+expect search_back("abc", "??x???c") == :needs(Range { at: 3, size: 3 })
+expect search_back("abc", "????x?") == :needs(Range { at: 0, size: 4 })
+expect search_back("abc", "??????", 2) == :needs(Range { at: 2, size: 4 })
+
+test "going backward, requests for a huge window double in size too" {
+  var sample = Sample(), sizes = List<Int>(), end: Size = 1 << 40
+  for _ in 0..4 {
+    outcome = Pattern("x", []).search_backward(:partial(sample), 0, 1 << 40)
+    :needs(range) = outcome else panic("no request")
+    expect range.at + range.size == end
+    sample.add(range.at, List.filled(range.size, u8(0)))
+    sizes.push(range.size / 1024)
+    end = range.at
   }
 
   expect sizes == [64, 64, 128, 256]

@@ -166,6 +166,25 @@ internal fn Sample.run(self, at: Int) -> [u8] {
   if piece.at <= at { piece.bytes()[at - piece.at..] } else { [] }
 }
 
+// Returns all the bytes from the previous gap up to, but not including, an offset.
+internal fn Sample.run_before(self, end: Size) -> [u8] {
+  claim every index, byte in result { @byte(end - result.size + index) == byte }
+  claim @byte(end - result.size - 1) is none
+
+  piece = @pieces.get(@piece_index(end - 1)) else return []
+  if piece.at < end { piece.bytes()[..end - piece.at] } else { [] }
+}
+
+// Returns where the gap that holds an offset begins.
+internal fn Sample.gap_start(self, at: Size) -> Size {
+  proved require @byte(at) is none
+  claim result <= at and (result == 0 or @byte(result - 1) is not none)
+  claim every offset in result..at { @byte(offset) is none }
+
+  index = @piece_index(at)
+  if index > 0 { @pieces[index - 1].end() } else { 0 }
+}
+
 // Returns the index of the piece that holds an offset, or else of the first one after it.
 fn Sample.piece_index(self, at: Int) -> Size {
   claim result <= @pieces.size

@@ -171,6 +171,15 @@ test "a sample agrees with a map from offsets to bytes" (steps: List<Step>) {
     for index, byte in run { expect model.get(at + index) == byte }
     expect not model.has(at + run.size)
   }
+
+  for at in 0..60 {
+    run = sample.run_before(at)
+    for index, byte in run { expect model.get(at - run.size + index) == byte }
+    expect not model.has(at - run.size - 1)
+    if not model.has(at) {
+      expect sample.gap_start(at) == (model.keys().filter(seen => seen < at).max() else -1) + 1
+    }
+  }
 }
 
 type Fact = byte_at(Near) | bound(Near) | size(Near) | finished

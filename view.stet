@@ -56,6 +56,18 @@ pub fn View.run(self, at: Size) -> [u8] {
   }
 }
 
+// Returns all the bytes from the previous gap up to, but not including, an offset.
+pub fn View.run_before(self, end: Size) -> [u8] {
+  require end <= @end()
+  claim every index, byte in result { @byte(end - result.size + index) == byte }
+  claim @byte(end - result.size - 1) is none
+
+  match self {
+    :whole(bytes) => bytes[..end]
+    :partial(sample) => sample.run_before(end)
+  }
+}
+
 // Returns the first offset in `from..to` whose byte hasn't been seen.
 pub fn View.first_gap(self, from: Size, to: Size) -> Size? {
   claim if result is some(gap) { from <= gap < to and @byte(gap) is none }
@@ -67,6 +79,28 @@ pub fn View.first_gap(self, from: Size, to: Size) -> Size? {
   }
 
   none
+}
+
+// Returns the last offset in `from..to` whose byte hasn't been seen.
+pub fn View.last_gap(self, from: Size, to: Size) -> Size? {
+  claim result == @last_unseen(from, to)
+
+  for at in reverse from..to {
+    if @get(at) is none { return at }
+  }
+
+  none
+}
+
+// Returns where the gap that holds an offset begins, but looks no further back than `from`.
+pub fn View.gap_start(self, from: Size, at: Size) -> Size {
+  proved require from <= at and @byte(at) is none
+  claim result == @unseen_since(from, at)
+
+  match self {
+    :whole(bytes) => max(from, bytes.size)
+    :partial(sample) => max(from, sample.gap_start(at))
+  }
 }
 
 // The claims are written in terms of these definitions.
@@ -102,6 +136,27 @@ pub spec fn View.first_unseen(self, from: Int, to: Int) -> Int? {
 
   if from >= to { return none }
   if @byte(from) is none { from } else { @first_unseen(from + 1, to) }
+}
+
+pub spec fn View.last_unseen(self, from: Int, to: Int) -> Int? {
+  decreases max(0, to - from)
+  claim if result is some(gap) {
+    from <= gap < to and @byte(gap) is none and @has_all(gap + 1, to)
+  } else {
+    @has_all(from, to)
+  }
+
+  if from >= to { return none }
+  if @byte(to - 1) is none { to - 1 } else { @last_unseen(from, to - 1) }
+}
+
+// The start of the longest run of unseen bytes in `from..to` that reaches `to`.
+pub spec fn View.unseen_since(self, from: Int, to: Int) -> Int {
+  decreases max(0, to - from)
+  claim min(from, to) <= result <= to and (result <= from or @byte(result - 1) is not none)
+  claim every at in result..to { @byte(at) is none }
+
+  if from >= to or @byte(to - 1) is not none { to } else { @unseen_since(from, to - 1) }
 }
 
 // Whether this view knows all that an earlier one did. A whole file extends each sample of it.
