@@ -30,6 +30,7 @@ fn main() {
   match sniffer.sniff(seen) {
     :final(best) => Console.print(best?.name else "unknown")
     :needs(range, _) => Console.print("read {range.size} bytes at {range.at}")  // 4 bytes at 128
+    :needs_size(_) => Console.print("call seen.set_size, or read on to the end")
   }
 }
 ```

@@ -1,7 +1,8 @@
 // One test of a signature: some bytes, and where to look for them.
 
-import ./pattern { Pattern, search_lasts }
+import ./pattern { Pattern, backward_search_lasts, search_lasts }
 import ./pointer { Pointer, destination, destination_lasts, follow_all }
+import ./sample { max_size }
 import ./view { Answer, Outcome, View }
 
 pub table InvalidTest | message: Str {
@@ -14,7 +15,10 @@ pub InvalidTest is Shown {
   fn text(self) -> Text { @message }
 }
 
-pub type Test { pattern: Pattern, at: Size, via: List<Pointer>, window: Size }
+// Where a test's window begins, or its first pointer if it has any.
+type Offset = from_start(Size) | from_end(Size)
+
+pub type Test { pattern: Pattern, offset: Offset, via: List<Pointer>, window: Size }
 
 // Makes a test that passes if the data has `bytes` at the offset `at`.
 // - `mask`: only the bits that are set in it are compared.
@@ -27,53 +31,152 @@ pub fn Test.new(
   window: Size? = none,
   via: [Pointer] = [],
 ) -> Test fails InvalidTest {
-  claim succeeds
-    == (0 < bytes.size <= (window else bytes.size) and (mask.is_empty() or mask.size == bytes.size))
-
+  claim succeeds == is_valid_test(bytes, mask, window)
   claim if succeeds {
-    result.pattern.bytes == bytes
-      and result.pattern.mask == mask
-      and result.at == at
-      and result.via == via
-      and result.window == (window else bytes.size)
+    result.is_made_from(bytes, :from_start(at), mask, window, via)
   }
 
   if bytes.is_empty() { fail :no_bytes }
   if not mask.is_empty() and mask.size != bytes.size { fail :wrong_mask_size }
   if window is some(size) and size < bytes.size { fail :window_too_small }
 
-  Test { pattern: Pattern(bytes, mask), at, via, window: window else bytes.size }
+  Test {
+    pattern: Pattern(bytes, mask),
+    offset: :from_start(at),
+    via,
+    window: window else bytes.size,
+  }
+}
+
+// Makes a test whose offset is a distance back from the data's size, so 128 means where the last
+// 128 bytes begin. A window still runs forward from there. With no pointers, it takes its last
+// match.
+pub fn Test.from_end(
+  bytes: [u8],
+  at: Size,
+  mask: [u8] = [],
+  window: Size? = none,
+  via: [Pointer] = [],
+) -> Test fails InvalidTest {
+  claim succeeds == is_valid_test(bytes, mask, window)
+  claim if succeeds { result.is_made_from(bytes, :from_end(at), mask, window, via) }
+
+  Test { ..Test(bytes, 0, mask, window, via), offset: :from_end(at) }
 }
 
 // Returns how many bytes a match covers.
 internal fn Test.size(self) -> Size { @pattern.bytes.size }
 
-// Looks for the first place at which the test passes.
+// Looks for the place at which the test passes.
 internal fn Test.check(self, view: View) -> Outcome {
   claim result.gives(@answer(view), view)
 
-  place = follow_all(view, @at, @via)
-  :found(from) = place else return place
-  @pattern.search(view, from, min(from + @window, view.end()))
+  match @offset {
+    :from_start(at) => @check_at(view, at)
+    :from_end(distance) => {
+      size = view.size() else return :needs_size
+      @check_at(view, size - distance)
+    }
+  }
 }
 
-// Where the test first passes, which is what the claims say that `check` returns.
+// Here the offset counts from the start of the data, and may be before it.
+fn Test.check_at(self, view: View, at: Int) -> Outcome {
+  require at <= max_size
+  claim result.gives(@answer_at(view, at), view)
+
+  if @via.is_empty() { return @search(view, at) }
+  if at < 0 { return :absent }
+  place = follow_all(view, at, @via)
+  :found(target) = place else return place
+  @search(view, target)
+}
+
+// The window is cut to the data. One that only just holds the bytes is then too small, and fails.
+fn Test.search(self, view: View, at: Int) -> Outcome {
+  require at <= max_size
+  claim result.gives(@place(view, at), view)
+
+  if at + @window <= 0 { return :absent }
+  from = max(at, 0)
+  to = min(at + @window, view.end())
+  if @offset is :from_end(_) and @via.is_empty() {
+    @pattern.search_backward(view, from, to)
+  } else {
+    @pattern.search(view, from, to)
+  }
+}
+
+// The claims are written in terms of these definitions.
+
+spec fn is_valid_test(bytes: [u8], mask: [u8], window: Size?) -> Bool {
+  0 < bytes.size <= (window else bytes.size) and (mask.is_empty() or mask.size == bytes.size)
+}
+
+spec fn Test.is_made_from(
+  self,
+  bytes: [u8],
+  offset: Offset,
+  mask: [u8],
+  window: Size?,
+  via: [Pointer],
+) -> Bool {
+  @pattern.bytes == bytes
+    and @pattern.mask == mask
+    and @offset == offset
+    and @via == via
+    and @window == (window else bytes.size)
+}
+
+// Where the test passes, which is what the claims say that `check` returns.
 internal spec fn Test.answer(self, view: View) -> Answer {
-  :at(from) = destination(view, @at, @via) else return destination(view, @at, @via)
-  @pattern.first_place(view, from, min(from + @window, view.end()))
+  :at(at) = @origin(view) else return @origin(view)
+  @answer_at(view, at)
+}
+
+// The test's offset, counted from the start of the data.
+spec fn Test.origin(self, view: View) -> Answer {
+  match @offset {
+    :from_start(at) => :at(at)
+    :from_end(distance) => if view.known_size() is some(size) {
+      :at(size - distance)
+    } else {
+      :unsized
+    }
+  }
+}
+
+spec fn Test.answer_at(self, view: View, at: Int) -> Answer {
+  if at < 0 and @via.size > 0 { return :nowhere }
+  :at(from) = destination(view, at, @via) else return destination(view, at, @via)
+  @place(view, from)
+}
+
+spec fn Test.place(self, view: View, at: Int) -> Answer {
+  to = min(at + @window, view.end())
+  if @offset is :from_end(_) and @via.size == 0 {
+    @pattern.last_place(view, max(at, 0), to)
+  } else {
+    @pattern.first_place(view, max(at, 0), to)
+  }
 }
 
 // How many bytes the test was made from, which is what the claims say that its evidence covers.
 internal spec fn Test.byte_count(self) -> Int { @pattern.bytes.size }
 
-// Once a test has passed or failed, more bytes leave it as it is.
+// Once a test has passed or failed, more bytes and the size leave it as it is.
 pub proof fn answer_lasts(byte_test: Test, earlier: View, later: View) {
   require later.extends(earlier)
-  claim byte_test.answer(earlier) is :open(_, _)
-    or byte_test.answer(later) == byte_test.answer(earlier)
+  claim if byte_test.answer(earlier).is_settled() {
+    byte_test.answer(later) == byte_test.answer(earlier)
+  }
 
-  destination_lasts(earlier, later, byte_test.at, byte_test.via)
-  if destination(earlier, byte_test.at, byte_test.via) is :at(from) {
-    search_lasts(byte_test.pattern, earlier, later, from, from + byte_test.window)
+  if byte_test.origin(earlier) is :at(at) {
+    if at >= 0 { destination_lasts(earlier, later, at, byte_test.via) }
+    if destination(earlier, at, byte_test.via) is :at(from) {
+      spec to = from + byte_test.window
+      search_lasts(byte_test.pattern, earlier, later, max(from, 0), to)
+      backward_search_lasts(byte_test.pattern, earlier, later, max(from, 0), min(to, earlier.end()))
+    }
   }
 }

@@ -147,6 +147,7 @@ pub spec fn Pattern.first_place(self, view: View, from: Int, to: Int) -> Answer 
       @is_first_candidate(view, from, to, at) and not @is_at(view, at)
     }
     :nowhere => every at in from..to - @bytes.size + 1 { @is_ruled_out(view, at) }
+    :unsized => false
   }
 
   start = @first_candidate(view, from, to) else return :nowhere
@@ -181,6 +182,7 @@ pub spec fn Pattern.last_place(self, view: View, from: Int, to: Int) -> Answer {
       @is_last_candidate(view, from, to, at) and not @is_at(view, at)
     }
     :nowhere => every at in from..to - @bytes.size + 1 { @is_ruled_out(view, at) }
+    :unsized => false
   }
 
   start = @last_candidate(view, from, to) else return :nowhere

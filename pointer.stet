@@ -68,6 +68,7 @@ fn Format.read(self, view: View, at: Size) -> u64 {
 pub spec fn destination(view: View, start: Int, pointers: [Pointer]) -> Answer {
   decreases pointers.size
   claim if result is :at(at) { at == start or 0 <= at < view.end() }
+  claim result != :unsized
 
   first = pointers.first() else return :at(start)
   :at(next) = first.target(view, start) else return first.target(view, start)

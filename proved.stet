@@ -75,7 +75,7 @@ pub fn final_verdict_lasts(
   first = sniffer.sniff(before, name)
   second = sniffer.sniff(after, name)
   proof sniff.verdict_lasts(sniffer, :partial(before), :partial(after), name, first, second)
-  first is :needs(_, _) or second == first
+  first is not :final(_) or second == first
 }
 
 // A final verdict is the answer for any whole file that the sample could have come from.
@@ -86,7 +86,7 @@ pub fn final_verdict_is_right(sniffer: Sniffer, seen: Sample, file: [u8], name: 
   verdict = sniffer.sniff(seen, name)
   best = sniffer.identify(file, name)
   proof sniff.final_is_best(sniffer, :partial(seen), :whole(file), name, verdict, best)
-  verdict is :needs(_, _) or verdict == :final(best)
+  verdict is not :final(_) or verdict == :final(best)
 }
 
 // A sample that has every byte gets a final verdict.
@@ -97,32 +97,52 @@ pub fn complete_data_is_final(sniffer: Sniffer, seen: Sample, name: [u8]) -> Boo
   sniffer.sniff(seen, name) is :final(_)
 }
 
-// A caller that reads what's asked for, even a few bytes at a time, is never refused by the sample,
-// comes to an end, and has the whole file's answer then.
-pub fn reading_finds_the_answer(sniffer: Sniffer, file: [u8], name: [u8], read_size: Size) -> Bool {
+// A size that's known is never asked for.
+pub fn known_size_is_not_needed(sniffer: Sniffer, seen: Sample, name: [u8]) -> Bool {
+  claim result
+
+  seen.size() is none or sniffer.sniff(seen, name) is not :needs_size(_)
+}
+
+// A caller that gives what's asked for, even a few bytes at a time, is never refused by the sample,
+// comes to an end, and has the whole file's answer then. One that doesn't know the size reads on.
+pub fn reading_finds_the_answer(
+  sniffer: Sniffer,
+  file: [u8],
+  name: [u8],
+  read_size: Size,
+  knows_size: Bool,
+) -> Bool {
   proved require read_size > 0
   claim succeeds and result
   claim terminates
 
   var seen = Sample()
   loop {
-    // The sample only holds what's true of the file, and each read fills a gap or lowers the end.
+    // The sample only holds what's true of the file, and each step fills a gap, lowers the end or
+    // settles the size.
     invariant View.whole(file).extends(:partial(seen))
-    decreases (seen.end, unseen_count(seen, file.size))
+    decreases (seen.end, unseen_count(seen, file.size), if seen.size() is none { 1 } else { 0 })
 
     verdict = sniffer.sniff(seen, name)
-    :needs(range, _) = verdict else {
-      best = sniffer.identify(file, name)
-      proof sniff.final_is_best(sniffer, :partial(seen), :whole(file), name, verdict, best)
-      return verdict == :final(best)
-    }
-
     spec before = seen
-    if range.at >= file.size {
-      seen.end_at(range.at)
-    } else {
-      seen.add(range.at, file[range.at..].first_items(min(range.size, read_size)))
-      proof fewer_are_unseen(before, seen, range.at, file.size)
+    match verdict {
+      :final(_) => {
+        best = sniffer.identify(file, name)
+        proof sniff.final_is_best(sniffer, :partial(seen), :whole(file), name, verdict, best)
+        return verdict == :final(best)
+      }
+      :needs(range, _) if range.at >= file.size => seen.end_at(range.at)
+      :needs(range, _) => {
+        seen.add(range.at, file[range.at..].first_items(min(range.size, read_size)))
+        proof fewer_are_unseen(before, seen, range.at, file.size)
+      }
+      :needs_size(_) if knows_size => seen.set_size(file.size)
+      :needs_size(_) if seen.extent() == file.size => seen.finish()
+      :needs_size(_) => {
+        seen.push(file[seen.extent()..].first_items(read_size))
+        proof fewer_are_unseen(before, seen, before.extent(), file.size)
+      }
     }
   }
 }
@@ -173,7 +193,7 @@ pub fn ties_follow_the_listing(
 
   sniffer = Sniffer(signatures) catch _ { return proof_only(true) }
   best = match sniffer.sniff(seen, name) {
-    :final(found) | :needs(_, found) => found else return proof_only(true)
+    :final(found) | :needs(_, found) | :needs_size(found) => found else return proof_only(true)
   }
 
   proof sniff.ties_are_listed(sniffer, signatures, best, :partial(seen), name)

@@ -1,11 +1,11 @@
-// Works out which types the contents favor, and which bytes could still change that. Nothing here
+// Works out which types the contents favor, and what could still change that. Nothing here
 // sees the file's name.
 
 part proofs/ranking
 
 import ./hierarchy { Entry, ancestors_share_line, is_arranged, line }
 import ./signature { Status, earlier, goes_first, signature_lasts }
-import ./view { Range, View }
+import ./view { Need, View }
 
 const ruled_out = Status { alternative: none, need: none }
 
@@ -68,18 +68,18 @@ pub fn leaders(entries: [Entry], statuses: [Status]) -> List<Size> {
   best
 }
 
-// Returns the next range that's needed by a type that could still beat or tie with the leader.
-pub fn next_need(entries: [Entry], statuses: [Status], leader: Size?) -> Range? {
+// Returns the next request of a type that could still beat or tie with the leader.
+pub fn next_need(entries: [Entry], statuses: [Status], leader: Size?) -> Need? {
   proved require statuses.size == entries.size and (leader else -1) < entries.size
-  claim if result is some(range) {
-    any index, status in statuses { status.need == range and not trails(entries, leader, index) }
+  claim if result is some(wanted) {
+    any index, status in statuses { status.need == wanted and not trails(entries, leader, index) }
   }
 
   claim every index, status in statuses {
-    if status.need is some(range) { trails(entries, leader, index) or goes_first(result, range) }
+    if status.need is some(wanted) { trails(entries, leader, index) or goes_first(result, wanted) }
   }
 
-  var need: Range? = none
+  var need: Need? = none
   for index, status in statuses {
     if status.need is none { continue }
     if leader is some(best) and entries[index].rank < entries[best].rank { continue }
@@ -135,31 +135,31 @@ pub spec fn is_decided(entries: [Entry], view: View) -> Bool {
   }
 }
 
-// The range to read next goes before all others that are wanted by a type that isn't yet beaten.
-pub spec fn is_next(range: Range, entries: [Entry], view: View) -> Bool {
+// The next request goes before all others that are wanted by a type that isn't yet beaten.
+pub spec fn is_next(wanted: Need, entries: [Entry], view: View) -> Bool {
   opaque
 
-  could_matter(range, entries, view) and every other: Range {
-    if could_matter(other, entries, view) { goes_first(range, other) }
+  could_matter(wanted, entries, view) and every other: Need {
+    if could_matter(other, entries, view) { goes_first(wanted, other) }
   }
 }
 
-spec fn could_matter(range: Range, entries: [Entry], view: View) -> Bool {
+spec fn could_matter(wanted: Need, entries: [Entry], view: View) -> Bool {
   any index in 0..entries.size {
-    type_wants(entries, index, range, view) and not is_beaten(entries, index, view)
+    type_wants(entries, index, wanted, view) and not is_beaten(entries, index, view)
   }
 }
 
 // An open type wants what its own signature does, and what its ancestors' do.
-spec fn type_wants(entries: [Entry], index: Int, range: Range, view: View) -> Bool {
+spec fn type_wants(entries: [Entry], index: Int, wanted: Need, view: View) -> Bool {
   is_open(entries, index, view) and any member in line(entries, index) {
-    entries.get(member) is some(entry) and entry.signature.wants(range, view)
+    entries.get(member) is some(entry) and entry.signature.wants(wanted, view)
   }
 }
 
-pub spec fn is_first_wanted(need: Range?, entries: [Entry], index: Int, view: View) -> Bool {
-  (if need is some(range) { type_wants(entries, index, range, view) } else { true })
-    and every other: Range {
+pub spec fn is_first_wanted(need: Need?, entries: [Entry], index: Int, view: View) -> Bool {
+  (if need is some(wanted) { type_wants(entries, index, wanted, view) } else { true })
+    and every other: Need {
       if type_wants(entries, index, other, view) { goes_first(need, other) }
     }
 }
@@ -188,7 +188,7 @@ spec fn is_status(status: Status, entries: [Entry], index: Int, view: View) -> B
   passed = if type_matches(entries, index, view) { entry.signature.first_pass(view) } else { none }
   status.alternative == passed
     and (status.need is not none) == is_open(entries, index, view)
-    and if status.need is some(range) { view.lacks(range) } else { true }
+    and if status.need is some(wanted) { view.lacks(wanted) } else { true }
 }
 
 pub spec fn are_leaders(leaders: [Size], entries: [Entry], statuses: [Status]) -> Bool {

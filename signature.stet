@@ -1,7 +1,7 @@
 // Says how to recognize one type, and how far some data bears that out.
 
 import ./byte_test { Test, answer_lasts }
-import ./view { Range, View }
+import ./view { Need, Range, View }
 
 pub data Signature {
   name: Text,
@@ -27,29 +27,29 @@ pub data Evidence {
   // The index in `any_of` of the first alternative that passed.
   alternative: Size,
 
-  // Where each of that alternative's tests first found its bytes.
+  // Where each of that alternative's tests found its bytes, counting from the start of the data.
   ranges: List<Range>,
 }
 
 // A signature can have both of these, if an alternative has passed and an earlier one is still
 // open. With neither, it's ruled out.
-pub data Status { alternative: Size?, need: Range? }
+pub data Status { alternative: Size?, need: Need? }
 
 internal fn Signature.check(self, view: View) -> Status {
   claim result.alternative == @first_pass(view)
   claim (result.need is none) == @is_settled(view)
-  claim if result.need is some(range) { view.lacks(range) and @wants(range, view) }
-  claim every other: Range {
+  claim if result.need is some(first) { view.lacks(first) and @wants(first, view) }
+  claim every other: Need {
     if @wants(other, view) { goes_first(result.need, other) }
   }
 
-  var need: Range? = none
+  var need: Need? = none
   for alternative, tests in @any_of {
-    invariant if need is some(range) {
-      any index in 0..alternative { one_wants(@any_of[index], range, view) }
+    invariant if need is some(first) {
+      any index in 0..alternative { one_wants(@any_of[index], first, view) }
     }
 
-    invariant every other: Range {
+    invariant every other: Need {
       every index in 0..alternative {
         if one_wants(@any_of[index], other, view) { goes_first(need, other) }
       }
@@ -58,7 +58,7 @@ internal fn Signature.check(self, view: View) -> Status {
     match check_all(tests, view) {
       :passed => return Status { alternative, need }
       :failed => {}
-      :needs(range) => need = earlier(need, range)
+      :needs(next) => need = earlier(need, next)
     }
   }
 
@@ -79,53 +79,55 @@ internal fn Signature.evidence(self, view: View, alternative: Size) -> Evidence 
   Evidence { name: @name, alternative, ranges }
 }
 
-type Progress = passed | failed | needs(Range)
+type Progress = passed | failed | needs(Need)
 
-// A test that fails settles the matter, even if an earlier one is still waiting for bytes.
+// A test that fails settles the matter, even if an earlier one is still waiting.
 fn check_all(tests: [Test], view: View) -> Progress {
   claim (result == :passed) == all_pass(tests, view)
   claim (result == :failed) == one_fails(tests, view)
-  claim if result is :needs(range) {
-    view.lacks(range) and one_wants(tests, range, view) and every other: Range {
-      if one_wants(tests, other, view) { goes_first(range, other) }
+  claim if result is :needs(first) {
+    view.lacks(first) and one_wants(tests, first, view) and every other: Need {
+      if one_wants(tests, other, view) { goes_first(first, other) }
     }
   }
 
-  var need: Range? = none
+  var need: Need? = none
   for done, byte_test in tests {
     // The request comes from one of the tests so far.
-    invariant if need is some(range) {
-      any index in 0..done { tests[index].answer(view) == :open(range.at, range.size) }
+    invariant if need is some(first) {
+      any index in 0..done { tests[index].answer(view).asks_for(first) }
     }
 
-    // No test so far wants an earlier range. Saying so spares the prover a long search.
-    invariant every other: Range {
+    // No test so far has an earlier request. Saying so spares the prover a long search.
+    invariant every other: Need {
       every index in 0..done {
-        if tests[index].answer(view) == :open(other.at, other.size) { goes_first(need, other) }
+        if tests[index].answer(view).asks_for(other) { goes_first(need, other) }
       }
     }
 
     match byte_test.check(view) {
       :found(_) => {}
       :absent => return :failed
-      :needs(range) => need = earlier(need, range)
+      :needs(range) => need = earlier(need, Need.bytes(range))
+      :needs_size => need = earlier(need, Need.size)
     }
   }
 
-  if need is some(range) { :needs(range) } else { :passed }
+  if need is some(first) { :needs(first) } else { :passed }
 }
 
 // Chooses which of two requests to make first. The lower offset goes first, so that reading moves
 // forward and begins with the header, which rules out the most. After that, the larger one does.
-pub fn earlier(first: Range?, second: Range?) -> Range? {
+// The size goes last, since the caller may have to read everything to learn it.
+pub fn earlier(first: Need?, second: Need?) -> Need? {
   claim result == first or result == second
   claim (result is none) == (first is none and second is none)
-  claim if first is some(range) { goes_first(result, range) }
-  claim if second is some(range) { goes_first(result, range) }
+  claim if first is some(need) { goes_first(result, need) }
+  claim if second is some(need) { goes_first(result, need) }
 
-  a = first else return second
-  b = second else return first
-  if b.at < a.at or (b.at == a.at and b.size > a.size) { b } else { a }
+  some(:bytes(a)) = first else return second else first
+  some(:bytes(b)) = second else return first
+  if b.at < a.at or (b.at == a.at and b.size > a.size) { second } else { first }
 }
 
 // The claims are written in terms of these definitions.
@@ -138,21 +140,22 @@ spec fn one_fails(tests: [Test], view: View) -> Bool {
   any byte_test in tests { byte_test.answer(view) == :nowhere }
 }
 
-// Whether one of these tests is waiting for just this range, and none has failed.
-spec fn one_wants(tests: [Test], range: Range, view: View) -> Bool {
-  not one_fails(tests, view)
-    and any byte_test in tests { byte_test.answer(view) == :open(range.at, range.size) }
+// Whether one of these tests is waiting for just this, and none has failed.
+spec fn one_wants(tests: [Test], need: Need, view: View) -> Bool {
+  not one_fails(tests, view) and any byte_test in tests { byte_test.answer(view).asks_for(need) }
 }
 
 // Whether there's a request that starts before another range, or starts with it and covers it.
-pub spec fn goes_first(request: Range?, other: Range) -> Bool {
-  request is some(range)
-    and (range.at < other.at or (range.at == other.at and range.size >= other.size))
+// Any request will do in place of one for the size.
+pub spec fn goes_first(request: Need?, other: Need) -> Bool {
+  :bytes(rival) = other else return request is not none
+  request is some(:bytes(range))
+    and (range.at < rival.at or (range.at == rival.at and range.size >= rival.size))
 }
 
-// Whether a range is wanted by an alternative that could still be the first to pass.
-internal spec fn Signature.wants(self, range: Range, view: View) -> Bool {
-  any index in 0..(@first_pass(view) else @any_of.size) { one_wants(@any_of[index], range, view) }
+// Whether something is wanted by an alternative that could still be the first to pass.
+internal spec fn Signature.wants(self, need: Need, view: View) -> Bool {
+  any index in 0..(@first_pass(view) else @any_of.size) { one_wants(@any_of[index], need, view) }
 }
 
 // The first alternative whose tests have all passed. The signature matches if there is one.
@@ -165,7 +168,7 @@ internal spec fn Signature.is_settled(self, view: View) -> Bool {
   every index in 0..(@first_pass(view) else @any_of.size) { one_fails(@any_of[index], view) }
 }
 
-// Whether some evidence names this signature, its first alternative that passed, and the first
+// Whether some evidence names this signature, its first alternative that passed, and the
 // place at which each of that alternative's tests did.
 internal spec fn Signature.is_shown_by(self, evidence: Evidence, view: View) -> Bool {
   if evidence.name != @name or @first_pass(view) != evidence.alternative { return false }
@@ -209,7 +212,8 @@ pub proof fn evidence_lasts(
 proof fn tests_last(tests: [Test], earlier: View, later: View) {
   require later.extends(earlier)
   claim every byte_test in tests {
-    byte_test.answer(earlier) is :open(_, _) or byte_test.answer(later) == byte_test.answer(earlier)
+    not byte_test.answer(earlier).is_settled()
+      or byte_test.answer(later) == byte_test.answer(earlier)
   } by {
     answer_lasts(byte_test, earlier, later)
   }

@@ -1,4 +1,4 @@
-// Identifies data from a table of byte signatures, and says when it needs more bytes to be sure.
+// Identifies data from a table of byte signatures, and says when it needs to know more to be sure.
 
 pub module
 
@@ -13,7 +13,7 @@ import ./pointer
 import ./ranking { are_leaders, are_statuses, is_decided, is_leader, type_matches }
 import ./sample
 import ./signature { Status }
-import ./view { View }
+import ./view { Need, View }
 
 pub type Sample = sample.Sample
 pub type Contradiction = sample.Contradiction
@@ -43,10 +43,14 @@ pub type Basis =
   | file_name      // The type's hints fit the name better than those of any other that tied.
   | listing_order  // The hints left a tie, so this is only the first of the types that fit best.
 
-// In both cases, the match is none if no type has matched.
+// In each case, the match is none if no type has matched.
 pub type Verdict =
   | final(Match?)         // No further bytes can change this.
   | needs(Range, Match?)  // The range to read next, and the best match so far, which may not last.
+
+  // No range is wanted, but a test from the end waits for the data's size. Give it by `set_size`,
+  // or else read on to the end.
+  | needs_size(Match?)
 
 // A table of signatures. It never changes, so one can serve any number of files.
 pub type Sniffer { entries: List<Entry> }
@@ -88,10 +92,10 @@ fn Sniffer.judge(self, data: View, file_name: [u8]) -> Verdict {
   leaders = ranking.leaders(@entries, statuses)
   proof ranking.leaders_are_right(leaders, @entries, statuses, data)
   best = if leaders.is_empty() { none } else { @report(data, statuses, leaders, file_name) }
-  if ranking.next_need(@entries, statuses, leaders.first()) is some(range) {
-    :needs(range, best)
-  } else {
-    :final(best)
+  match ranking.next_need(@entries, statuses, leaders.first()) {
+    some(:bytes(range)) => :needs(range, best)
+    some(:size) => :needs_size(best)
+    none => :final(best)
   }
 }
 
@@ -179,11 +183,13 @@ spec fn Sniffer.is_made_from(self, signatures: [Signature]) -> Bool {
 spec fn Sniffer.is_verdict(self, verdict: Verdict, data: View, file_name: [u8]) -> Bool {
   match verdict {
     :final(best) => @is_best(best, data, file_name) and is_decided(@entries, data)
-    :needs(range, best) => @is_best(best, data, file_name)
-      and not is_decided(@entries, data)
-      and data.lacks(range)
-      and ranking.is_next(range, @entries, data)
+    :needs(range, best) => @is_best(best, data, file_name) and @is_request(:bytes(range), data)
+    :needs_size(best) => @is_best(best, data, file_name) and @is_request(:size, data)
   }
+}
+
+spec fn Sniffer.is_request(self, need: Need, data: View) -> Bool {
+  not is_decided(@entries, data) and data.lacks(need) and ranking.is_next(need, @entries, data)
 }
 
 // There's a match whenever some type matches, and it reports one of the leaders.

@@ -5,8 +5,11 @@ import ./sample { Sample }
 // The bytes from offset `at` up to, but not including, `at + size`.
 pub data Range { at: Size, size: Size }
 
-// The result of looking for something in a view. Only `needs` can change as more bytes arrive.
-pub type Outcome = found(Size) | absent | needs(Range)
+// The result of looking for something in a view. Only the last two can change as more is learned.
+pub type Outcome = found(Size) | absent | needs(Range) | needs_size
+
+// What to ask the caller for.
+pub type Need = bytes(Range) | size
 
 pub type View = whole([u8]) | partial(read Sample)
 
@@ -166,18 +169,32 @@ pub spec fn View.extends(self, earlier: View) -> Bool {
     and every at in 0..earlier.end() { earlier.byte(at) is none or @byte(at) == earlier.byte(at) }
 }
 
-// Whether a range is worth asking for: it starts at an unseen byte, and stops by the known end.
-pub spec fn View.lacks(self, range: Range) -> Bool {
-  range.size > 0 and range.at + range.size <= @end() and @byte(range.at) is none
+// Whether something is worth asking for. A range starts at an unseen byte, and stops by the known
+// end.
+pub spec fn View.lacks(self, need: Need) -> Bool {
+  match need {
+    :bytes(range) => range.size > 0 and range.at + range.size <= @end() and @byte(range.at) is none
+    :size => @known_size() is none
+  }
 }
 
 // An outcome in exact numbers. An open one has the offset and the size of the range to ask for.
-pub spec type Answer = at(Int) | nowhere | open(Int, Int)
+pub spec type Answer = at(Int) | nowhere | open(Int, Int) | unsized
+
+pub spec fn Answer.is_settled(self) -> Bool { self is :at(_) | :nowhere }
+
+pub spec fn Answer.asks_for(self, need: Need) -> Bool {
+  match need {
+    :bytes(range) => self == :open(range.at, range.size)
+    :size => self == :unsized
+  }
+}
 
 pub spec fn Outcome.gives(self, answer: Answer, view: View) -> Bool {
   match self {
     :found(at) => answer == :at(at)
     :absent => answer == :nowhere
-    :needs(range) => answer == :open(range.at, range.size) and view.lacks(range)
+    :needs(range) => answer == :open(range.at, range.size) and view.lacks(:bytes(range))
+    :needs_size => answer == :unsized and view.lacks(:size)
   }
 }

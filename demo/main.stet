@@ -18,6 +18,7 @@ fn identify_file(sniffer: Sniffer, path: Path) -> Match? {
         count = file.read_at(range.at, edit buffer)
         if count == 0 { seen.end_at(range.at) } else { seen.add(range.at, buffer[..count]) }
       }
+      :needs_size(_) => seen.set_size(file.size())
     }
   }
 }

@@ -22,19 +22,25 @@ fn target(pointer: Pointer, at: Int, file: [u8]) -> Int? {
   if 0 <= offset <= file.size { Int(offset) } else { none }
 }
 
-fn first_match(plain: PlainTest, file: [u8]) -> Range? {
-  var from: Int = plain.at
+fn find_match(plain: PlainTest, file: [u8]) -> Range? {
+  var from: Int = match plain.origin {
+    :start => plain.at
+    :end => file.size - plain.at
+  }
+
   for pointer in plain.via { from = try target(pointer, from, file) }
+  var matches = List<Range>()
   for at in from..=from + plain.window - plain.bytes.size {
     var is_match = true
-    for index, byte in try file.slice(at, at + plain.bytes.size) {
+    bytes = file.slice(at, at + plain.bytes.size) else continue
+    for index, byte in bytes {
       if ((byte ^ plain.bytes[index]) & plain.mask[index]) != 0 { is_match = false }
     }
 
-    if is_match { return Range { at, size: plain.bytes.size } }
+    if is_match { matches.push(Range { at, size: plain.bytes.size }) }
   }
 
-  none
+  if plain.origin == :end and plain.via.is_empty() { matches.last() } else { matches.first() }
 }
 
 // Returns none unless the type and all its ancestors match.
@@ -46,7 +52,7 @@ fn evidence(types: [PlainType], index: Size, file: [u8]) -> List<Evidence>? {
   }
 
   for alternative, tests in types[index].any_of {
-    ranges = tests.filter_map(plain => first_match(plain, file))
+    ranges = tests.filter_map(plain => find_match(plain, file))
     if ranges.size == tests.size {
       return above + [Evidence { name: "{index}", alternative, ranges }]
     }
@@ -116,14 +122,15 @@ test "a verdict blames the listing just when the opposite one gives another type
 
 // Makes up another file that the sample could have come from.
 fn completion(seen: Sample, edit rng: Rng) -> List<u8> {
-  size = rng.between(seen.extent(), min(seen.end, 20))
+  size = seen.size() else rng.between(seen.extent(), min(seen.end, 20))
   var file = random_bytes(edit rng, size)
   for at, edit byte in file { byte = seen.get(at) else byte }
   file
 }
 
-// Tells a sample about a few bytes anywhere in the file, or else about a read past its end.
+// Tells a sample about a few bytes anywhere in the file, or a read past its end, or its size.
 pub fn reveal_some(edit seen: Sample, file: [u8], edit rng: Rng) {
+  if rng.chance(0.1) { return seen.set_size(file.size) }
   at = rng.below(file.size + 3)
   if at >= file.size { return seen.end_at(at) }
   seen.add(at, file[at..].first_items(rng.between(1, 3)))
@@ -135,14 +142,19 @@ test "a final verdict holds for any file that fits, and stays as bytes arrive" (
     var seen = Sample(), was_final = false
     for _ in 0..12 {
       other = completion(seen, edit rng)
-      match sniffer.sniff(seen, "a.{extension}") {
+      verdict = sniffer.sniff(seen, "a.{extension}")
+      match verdict {
         :final(best) => {
           expect best == model(types, file, extension) and best == model(types, other, extension)
           was_final = true
         }
-        :needs(range, so_far) => {
+        :needs(_, so_far) | :needs_size(so_far) => {
           expect not was_final
-          expect seen.get(range.at) is none and 0 < range.size <= seen.end - range.at
+          if verdict is :needs(range, _) {
+            expect seen.get(range.at) is none and 0 < range.size <= seen.end - range.at
+          } else {
+            expect seen.size() is none
+          }
 
           // Even a provisional match is of a type that the file really has.
           if so_far is some(best) {
@@ -160,15 +172,32 @@ test "reading only what's asked for gets the model's answer" (seed: u32) {
   in_many_worlds(seed, (types, file, extension, edit rng) => {
     sniffer = build(types)
     var seen = Sample()
-    while sniffer.sniff(seen, "a.{extension}") is :needs(range, _) {
+    knows_size = rng.chance(0.5)
+    loop {
       before = copy seen
-      if range.at >= file.size {
-        seen.end_at(range.at)
-      } else {
-        seen.add(range.at, file[range.at..].first_items(rng.between(1, range.size)))
-      }
+      match sniffer.sniff(seen, "a.{extension}") {
+        :final(_) => break
+        :needs(range, _) => {
+          if range.at >= file.size {
+            seen.end_at(range.at)
+          } else {
+            seen.add(range.at, file[range.at..].first_items(rng.between(1, range.size)))
+          }
 
-      expect (seen.end, seen.get(range.at)) != (before.end, before.get(range.at))
+          expect (seen.end, seen.get(range.at)) != (before.end, before.get(range.at))
+        }
+        :needs_size(_) => {
+          expect seen.size() is none
+          rest = file[seen.extent()..]
+          if knows_size {
+            seen.set_size(file.size)
+          } else if rest.is_empty() {
+            seen.finish()
+          } else {
+            seen.push(rest.first_items(rng.between(1, 3)))
+          }
+        }
+      }
     }
 
     expect sniffer.sniff(seen, "a.{extension}") == Verdict.final(model(types, file, extension))

@@ -5,10 +5,10 @@ import sniff { Pointer, Range, Sample }
 import ./model { best_of, in_many_worlds, reveal_some }
 import ./worlds { PlainTest, PlainType, build }
 
-// What a test, a signature or a type comes to so far. It's ruled out if it has neither.
-data Standing { has_passed: Bool = false, wanted: List<Range> = [] }
+// What a test, a signature or a type comes to so far. It's ruled out if it has none of these.
+data Standing { has_passed: Bool = false, wanted: List<Range> = [], wants_size: Bool = false }
 
-fn Standing.is_ruled_out(self) -> Bool { not @has_passed and @wanted.is_empty() }
+fn Standing.is_ruled_out(self) -> Bool { self == Standing {} }
 
 fn numbers(from: Int, count: Size) -> List<Int> { List.filled_by(count, index => from + index) }
 
@@ -25,9 +25,13 @@ fn target(pointer: Pointer, at: Int, seen: Sample) -> i128 {
 }
 
 fn test_standing(plain: PlainTest, seen: Sample) -> Standing {
-  var from: Int = plain.at
+  var from: Int = match plain.origin {
+    :start => plain.at
+    :end => (seen.size() else return Standing { wants_size: true }) - plain.at
+  }
+
   for pointer in plain.via {
-    if from + pointer.format.size > seen.end { return Standing {} }
+    if from < 0 or from + pointer.format.size > seen.end { return Standing {} }
     if first_unseen(seen, from, pointer.format.size) is some(at) {
       return Standing { wanted: [Range { at, size: from + pointer.format.size - at }] }
     }
@@ -38,7 +42,10 @@ fn test_standing(plain: PlainTest, seen: Sample) -> Standing {
   }
 
   to = min(from + plain.window, seen.end)
-  for start in from..=to - plain.bytes.size {
+  is_backward = plain.origin == :end and plain.via.is_empty()
+  var starts = numbers(from, plain.window).filter(start => 0 <= start <= to - plain.bytes.size)
+  if is_backward { starts.reverse() }
+  for start in starts {
     is_possible = numbers(0, plain.bytes.size).all(index => {
       byte = seen.get(start + index) else plain.bytes[index]
       ((byte ^ plain.bytes[index]) & plain.mask[index]) == 0
@@ -46,10 +53,25 @@ fn test_standing(plain: PlainTest, seen: Sample) -> Standing {
 
     if not is_possible { continue }
     at = first_unseen(seen, start, plain.bytes.size) else return Standing { has_passed: true }
-    return Standing { wanted: [Range { at, size: to - at }] }
+    range = if is_backward {
+      last_gap(seen, max(from, 0), start + plain.bytes.size)
+    } else {
+      Range { at, size: to - at }
+    }
+
+    return Standing { wanted: [range] }
   }
 
   Standing {}
+}
+
+// The last unbroken run of missing bytes between two offsets.
+fn last_gap(seen: Sample, from: Int, to: Int) -> Range {
+  var end = to
+  while seen.get(end - 1) is not none { end -= 1 }
+  var at = end
+  while at > from and seen.get(at - 1) is none { at -= 1 }
+  Range { at, size: end - at }
 }
 
 fn all_of(parts: [Standing]) -> Standing {
@@ -57,15 +79,18 @@ fn all_of(parts: [Standing]) -> Standing {
   Standing {
     has_passed: parts.all(part => part.has_passed),
     wanted: parts.flat_map(part => part.wanted),
+    wants_size: parts.any(part => part.wants_size),
   }
 }
 
 fn signature_standing(plain: PlainType, seen: Sample) -> Standing {
   alternatives = plain.any_of.map(tests => all_of(tests.map(one => test_standing(one, seen))))
   passed = alternatives.find_where(alternative => alternative.has_passed)
+  before = alternatives[..passed else alternatives.size]
   Standing {
     has_passed: passed is not none,
-    wanted: alternatives[..passed else alternatives.size].flat_map(open => open.wanted),
+    wanted: before.flat_map(open => open.wanted),
+    wants_size: before.any(open => open.wants_size),
   }
 }
 
@@ -78,13 +103,14 @@ fn family(types: [PlainType], index: Size) -> List<Int> {
 
 // Returns the best of the types that have matched, and all that's wanted by each type that would
 // be among the best if it matched too.
-fn model(types: [PlainType], seen: Sample) -> (List<Int>, List<Range>) {
+fn model(types: [PlainType], seen: Sample) -> (List<Int>, List<Range>, Bool) {
   indexes = numbers(0, types.size)
   own = types.map(plain => signature_standing(plain, seen))
   standings = indexes.map(index => all_of(family(types, index).map(member => own[member])))
   matches = indexes.filter(index => standings[index].has_passed)
   hopeful = indexes.filter(index => best_of(types, matches + family(types, index)).has(index))
-  (best_of(types, matches), hopeful.flat_map(index => standings[index].wanted))
+  wanted = hopeful.flat_map(index => standings[index].wanted)
+  (best_of(types, matches), wanted, hopeful.any(index => standings[index].wants_size))
 }
 
 test "the lowest range that could matter is asked for, and the largest one there" (seed: u32) {
@@ -92,10 +118,14 @@ test "the lowest range that could matter is asked for, and the largest one there
     sniffer = build(types)
     var seen = Sample()
     for _ in 0..8 {
-      (best, wanted) = model(types, seen)
+      (best, wanted, wants_size) = model(types, seen)
       so_far = match sniffer.sniff(seen) {
         :final(found) => {
-          expect wanted.is_empty()
+          expect wanted.is_empty() and not wants_size
+          found
+        }
+        :needs_size(found) => {
+          expect wanted.is_empty() and wants_size
           found
         }
         :needs(request, found) => {
@@ -111,12 +141,12 @@ test "the lowest range that could matter is asked for, and the largest one there
 }
 
 // This is what the order is for: a caller that can't seek back can skip what isn't asked for.
-test "without pointers, reading only ever moves forward" (seed: u32) {
+test "from the start and without pointers, reading only ever moves forward" (seed: u32) {
   in_many_worlds(seed, (types, file, _, edit rng) => {
     var direct = copy types
     for edit plain in direct {
       for edit tests in plain.any_of {
-        for edit one in tests { one.via.clear() }
+        for edit one in tests { one = PlainTest { ..one, origin: :start, via: [] } }
       }
     }
 

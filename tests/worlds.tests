@@ -4,8 +4,17 @@
 import random { Rng }
 import sniff { Format, Pointer, Signature, Sniffer, Test }
 
+pub type Origin = start | end
+
 // A plain description of a test, which the model can read. The mask is never left out.
-pub data PlainTest { bytes: List<u8>, mask: List<u8>, at: Size, window: Size, via: List<Pointer> }
+pub data PlainTest {
+  bytes: List<u8>,
+  mask: List<u8>,
+  origin: Origin,
+  at: Size,
+  window: Size,
+  via: List<Pointer>,
+}
 
 // A type's name is its position in the table. Its only hint is "*." and its extension.
 pub data PlainType { parent: Size?, priority: Int, extension: Int, any_of: List<List<PlainTest>> }
@@ -26,6 +35,9 @@ pub fn random_table(edit rng: Rng) -> List<PlainType> {
   // Each type's parent is earlier in this order, which has nothing to do with the table's.
   var order = List.filled_by(size, index => index)
   rng.shuffle(edit order)
+
+  // Half the tables only count from the start.
+  origins = Origin.all[..if rng.chance(0.5) { 1 } else { Origin.all.size }]
   List.filled_by(order.size, index => {
     elders = order[..order.find(index) else panic("the order has every index")]
     PlainType {
@@ -33,18 +45,19 @@ pub fn random_table(edit rng: Rng) -> List<PlainType> {
       priority: if rng.chance(0.6) { 0 } else { rng.between(-1, 1) },
       extension: rng.below(3),
       any_of: List.filled_by(rng.between(1, 2), _ => {
-        List.filled_by(rng.below(3), _ => random_test(edit rng))
+        List.filled_by(rng.below(3), _ => random_test(edit rng, origins))
       }),
     }
   })
 }
 
-fn random_test(edit rng: Rng) -> PlainTest {
+fn random_test(edit rng: Rng, origins: [Origin]) -> PlainTest {
   size = rng.between(1, 3)
   is_masked = rng.chance(0.4)
   PlainTest {
     bytes: random_bytes(edit rng, size),
     mask: List.filled_by(size, _ => u8(if is_masked { rng.below(4) } else { 255 })),
+    origin: origins[rng.below(origins.size)],
     at: rng.below(8),
     window: size + if rng.chance(0.5) { 0 } else { rng.below(12) },
     via: List.filled_by(max(0, rng.below(5) - 2), _ => Pointer {
@@ -75,5 +88,8 @@ pub fn signatures_of(types: [PlainType]) -> List<Signature> {
 
 fn build_test(plain: PlainTest) -> Test {
   mask: List<u8> = if plain.mask.all(bits => bits == 255) { [] } else { plain.mask }
-  Test(plain.bytes, plain.at, mask, plain.window, plain.via)
+  match plain.origin {
+    :start => Test(plain.bytes, plain.at, mask, plain.window, plain.via)
+    :end => Test.from_end(plain.bytes, plain.at, mask, plain.window, plain.via)
+  }
 }
