@@ -16,7 +16,7 @@ pub InvalidTest is Shown {
 }
 
 // Where a test's window begins, or its first pointer if it has any.
-type Offset = from_start(Size) | from_end(Size)
+type Offset = from_start(Size) | from_end(Size) | from_previous(Int)
 
 pub type Test { pattern: Pattern, offset: Offset, via: List<Pointer>, window: Size }
 
@@ -64,18 +64,43 @@ pub fn Test.from_end(
   Test { ..Test(bytes, 0, mask, window, via), offset: :from_end(at) }
 }
 
+// Makes a test whose offset, which may be negative, counts from where the match of the test just
+// before it begins. If it fails there, no other match of that test is tried.
+pub fn Test.from_previous(
+  bytes: [u8],
+  at: Int,
+  mask: [u8] = [],
+  window: Size? = none,
+  via: [Pointer] = [],
+) -> Test fails InvalidTest {
+  claim succeeds == is_valid_test(bytes, mask, window)
+  claim if succeeds {
+    result.is_made_from(bytes, :from_previous(at), mask, window, via)
+  }
+
+  Test { ..Test(bytes, 0, mask, window, via), offset: :from_previous(at) }
+}
+
+internal fn Test.needs_previous(self) -> Bool { @offset is :from_previous(_) }
+
 // Returns how many bytes a match covers.
 internal fn Test.size(self) -> Size { @pattern.bytes.size }
 
-// Looks for the place at which the test passes.
-internal fn Test.check(self, view: View) -> Outcome {
-  claim result.gives(@answer(view), view)
+// Looks for the place at which the test passes, given the outcome of the one before it. A test that
+// counts from that one shares its outcome until it has passed, and so asks for nothing of its own.
+internal fn Test.check(self, view: View, previous: Outcome = :absent) -> Outcome {
+  proved require previous.gives(previous.answer(), view)
+  claim result.gives(@answer(view, previous.answer()), view)
 
   match @offset {
     :from_start(at) => @check_at(view, at)
     :from_end(distance) => {
       size = view.size() else return :needs_size
       @check_at(view, size - distance)
+    }
+    :from_previous(distance) => {
+      :found(at) = previous else return previous
+      if distance > view.end() - at { :absent } else { @check_at(view, at + distance) }
     }
   }
 }
@@ -129,13 +154,13 @@ spec fn Test.is_made_from(
 }
 
 // Where the test passes, which is what the claims say that `check` returns.
-internal spec fn Test.answer(self, view: View) -> Answer {
-  :at(at) = @origin(view) else return @origin(view)
+internal spec fn Test.answer(self, view: View, previous: Answer) -> Answer {
+  :at(at) = @origin(view, previous) else return @origin(view, previous)
   @answer_at(view, at)
 }
 
 // The test's offset, counted from the start of the data.
-spec fn Test.origin(self, view: View) -> Answer {
+spec fn Test.origin(self, view: View, previous: Answer) -> Answer {
   match @offset {
     :from_start(at) => :at(at)
     :from_end(distance) => if view.known_size() is some(size) {
@@ -143,6 +168,7 @@ spec fn Test.origin(self, view: View) -> Answer {
     } else {
       :unsized
     }
+    :from_previous(distance) => if previous is :at(at) { :at(at + distance) } else { previous }
   }
 }
 
@@ -164,14 +190,21 @@ spec fn Test.place(self, view: View, at: Int) -> Answer {
 // How many bytes the test was made from, which is what the claims say that its evidence covers.
 internal spec fn Test.byte_count(self) -> Int { @pattern.bytes.size }
 
-// Once a test has passed or failed, more bytes and the size leave it as it is.
-pub proof fn answer_lasts(byte_test: Test, earlier: View, later: View) {
-  require later.extends(earlier)
-  claim if byte_test.answer(earlier).is_settled() {
-    byte_test.answer(later) == byte_test.answer(earlier)
+// Once a test has passed or failed, more bytes and the size leave it as it is, if the same goes for
+// the previous test, whose answers are `before` and `after`.
+pub proof fn answer_lasts(
+  byte_test: Test,
+  earlier: View,
+  later: View,
+  before: Answer,
+  after: Answer,
+) {
+  require later.extends(earlier), not before.is_settled() or after == before
+  claim if byte_test.answer(earlier, before).is_settled() {
+    byte_test.answer(later, after) == byte_test.answer(earlier, before)
   }
 
-  if byte_test.origin(earlier) is :at(at) {
+  if byte_test.origin(earlier, before) is :at(at) {
     if at >= 0 { destination_lasts(earlier, later, at, byte_test.via) }
     if destination(earlier, at, byte_test.via) is :at(from) {
       spec to = from + byte_test.window

@@ -10,6 +10,7 @@ pub type InvalidTable =
   | no_alternatives(Text)
   | unknown_parent(Text)
   | parent_cycle(Text)
+  | no_previous_test(Text)
 
 pub InvalidTable is Shown {
   fn text(self) -> Text {
@@ -18,6 +19,7 @@ pub InvalidTable is Shown {
       :no_alternatives(name) => "{name} has no alternatives, so it could never match"
       :unknown_parent(name) => "the parent of {name} isn't in the table"
       :parent_cycle(name) => "{name} is its own ancestor"
+      :no_previous_test(name) => "an alternative of {name} begins with a test from the previous one"
     }
   }
 }
@@ -105,6 +107,10 @@ fn parents_first(signatures: [Signature]) -> List<Signature> fails InvalidTable 
 
     if by_name.has(signature.name) { fail :duplicate_name(signature.name) }
     if signature.any_of.is_empty() { fail :no_alternatives(signature.name) }
+    if signature.any_of.any(tests => tests.first() is some(first) and first.needs_previous()) {
+      fail :no_previous_test(signature.name)
+    }
+
     by_name[signature.name] = index
   }
 
@@ -136,7 +142,8 @@ fn depth(start: Signature, signatures: [Signature], by_name: Map<Text, Size>) ->
 // The claims are written in terms of these definitions.
 
 // Every type has its own name, an alternative, and a line of parents that ends at a root. A line
-// with as many parents as there are types would have to repeat one, and so never end.
+// with as many parents as there are types would have to repeat one, and so never end. No
+// alternative begins with a test that counts from the previous one.
 pub spec fn is_valid_table(signatures: [Signature]) -> Bool {
   are_well_formed(signatures) and every signature in signatures {
     any count in 0..signatures.size { has_depth(signature, count, signatures) }
@@ -146,6 +153,7 @@ pub spec fn is_valid_table(signatures: [Signature]) -> Bool {
 spec fn are_well_formed(signatures: [Signature]) -> Bool {
   every index, signature in signatures {
     signature.any_of.size > 0
+      and (every tests in signature.any_of { tests.size == 0 or not tests[0].needs_previous() })
       and every other in 0..index { signatures[other].name != signature.name }
   }
 }

@@ -49,6 +49,8 @@ test "a refusal says what's wrong, and with which type" {
   expect "{InvalidTable.no_alternatives("a")}" == "a has no alternatives, so it could never match"
   expect "{InvalidTable.unknown_parent("a")}" == "the parent of a isn't in the table"
   expect "{InvalidTable.parent_cycle("a")}" == "a is its own ancestor"
+  expect "{InvalidTable.no_previous_test("a")}"
+    == "an alternative of a begins with a test from the previous one"
 }
 
 // Returns the names of a type's ancestors, and goes round a cycle at least once.
@@ -75,7 +77,7 @@ test "each table of four types is accepted, or else blamed on a type that's at f
     expect match problem {
       :unknown_parent(name) => orphans.any(one => one.name == name)
       :parent_cycle(name) => cyclic.any(one => one.name == name)
-      :duplicate_name(_) | :no_alternatives(_) => false
+      :duplicate_name(_) | :no_alternatives(_) | :no_previous_test(_) => false
     }
 
     return

@@ -1,7 +1,7 @@
 // Says how to recognize one type, and how far some data bears that out.
 
 import ./byte_test { Test, answer_lasts }
-import ./view { Need, Range, View }
+import ./view { Answer, Need, Outcome, Range, View }
 
 pub data Signature {
   name: Text,
@@ -70,9 +70,10 @@ internal fn Signature.evidence(self, view: View, alternative: Size) -> Evidence 
   proved require @first_pass(view) == alternative
   claim @is_shown_by(result, view)
 
-  var ranges = List<Range>()
+  var ranges = List<Range>(), outcome = Outcome.absent
   for byte_test in @any_of[alternative] {
-    :found(at) = byte_test.check(view) else panic("evidence was wanted of a test that didn't pass")
+    outcome = byte_test.check(view, outcome)
+    :found(at) = outcome else panic("evidence was wanted of a test that didn't pass")
     ranges.push(Range { at, size: byte_test.size() })
   }
 
@@ -91,21 +92,24 @@ fn check_all(tests: [Test], view: View) -> Progress {
     }
   }
 
-  var need: Need? = none
+  var need: Need? = none, outcome = Outcome.absent
   for done, byte_test in tests {
+    invariant outcome.gives(answer_of(tests, done - 1, view), view)
+
     // The request comes from one of the tests so far.
     invariant if need is some(first) {
-      any index in 0..done { tests[index].answer(view).asks_for(first) }
+      any index in 0..done { answer_of(tests, index, view).asks_for(first) }
     }
 
     // No test so far has an earlier request. Saying so spares the prover a long search.
     invariant every other: Need {
       every index in 0..done {
-        if tests[index].answer(view).asks_for(other) { goes_first(need, other) }
+        if answer_of(tests, index, view).asks_for(other) { goes_first(need, other) }
       }
     }
 
-    match byte_test.check(view) {
+    outcome = byte_test.check(view, outcome)
+    match outcome {
       :found(_) => {}
       :absent => return :failed
       :needs(range) => need = earlier(need, Need.bytes(range))
@@ -132,17 +136,26 @@ pub fn earlier(first: Need?, second: Need?) -> Need? {
 
 // The claims are written in terms of these definitions.
 
+// Each test of an alternative is given the answer of the one before it.
+spec fn answer_of(tests: [Test], index: Int, view: View) -> Answer {
+  decreases max(0, index + 1)
+
+  byte_test = tests.get(index) else return :nowhere
+  byte_test.answer(view, answer_of(tests, index - 1, view))
+}
+
 spec fn all_pass(tests: [Test], view: View) -> Bool {
-  every byte_test in tests { byte_test.answer(view) is :at(_) }
+  every index in 0..tests.size { answer_of(tests, index, view) is :at(_) }
 }
 
 spec fn one_fails(tests: [Test], view: View) -> Bool {
-  any byte_test in tests { byte_test.answer(view) == :nowhere }
+  any index in 0..tests.size { answer_of(tests, index, view) == :nowhere }
 }
 
 // Whether one of these tests is waiting for just this, and none has failed.
 spec fn one_wants(tests: [Test], need: Need, view: View) -> Bool {
-  not one_fails(tests, view) and any byte_test in tests { byte_test.answer(view).asks_for(need) }
+  not one_fails(tests, view)
+    and any index in 0..tests.size { answer_of(tests, index, view).asks_for(need) }
 }
 
 // Whether there's a request that starts before another range, or starts with it and covers it.
@@ -174,7 +187,7 @@ internal spec fn Signature.is_shown_by(self, evidence: Evidence, view: View) -> 
   if evidence.name != @name or @first_pass(view) != evidence.alternative { return false }
   tests = @any_of[evidence.alternative]
   evidence.ranges.size == tests.size and every index, range in evidence.ranges {
-    tests[index].answer(view) == :at(range.at) and range.size == tests[index].byte_count()
+    answer_of(tests, index, view) == :at(range.at) and range.size == tests[index].byte_count()
   }
 }
 
@@ -211,10 +224,24 @@ pub proof fn evidence_lasts(
 
 proof fn tests_last(tests: [Test], earlier: View, later: View) {
   require later.extends(earlier)
-  claim every byte_test in tests {
-    not byte_test.answer(earlier).is_settled()
-      or byte_test.answer(later) == byte_test.answer(earlier)
+  claim every index in 0..tests.size {
+    not answer_of(tests, index, earlier).is_settled()
+      or answer_of(tests, index, later) == answer_of(tests, index, earlier)
   } by {
-    answer_lasts(byte_test, earlier, later)
+    chain_lasts(tests, index, earlier, later)
+  }
+}
+
+proof fn chain_lasts(tests: [Test], index: Int, earlier: View, later: View) {
+  require later.extends(earlier)
+  decreases max(0, index + 1)
+  claim not answer_of(tests, index, earlier).is_settled()
+    or answer_of(tests, index, later) == answer_of(tests, index, earlier)
+
+  if tests.get(index) is some(byte_test) {
+    chain_lasts(tests, index - 1, earlier, later)
+    spec before = answer_of(tests, index - 1, earlier)
+    spec after = answer_of(tests, index - 1, later)
+    answer_lasts(byte_test, earlier, later, before, after)
   }
 }

@@ -190,11 +190,19 @@ pub spec fn Answer.asks_for(self, need: Need) -> Bool {
   }
 }
 
-pub spec fn Outcome.gives(self, answer: Answer, view: View) -> Bool {
+pub spec fn Outcome.answer(self) -> Answer {
   match self {
-    :found(at) => answer == :at(at)
-    :absent => answer == :nowhere
-    :needs(range) => answer == :open(range.at, range.size) and view.lacks(:bytes(range))
-    :needs_size => answer == :unsized and view.lacks(:size)
+    :found(at) => :at(at)
+    :absent => :nowhere
+    :needs(range) => :open(range.at, range.size)
+    :needs_size => :unsized
+  }
+}
+
+pub spec fn Outcome.gives(self, answer: Answer, view: View) -> Bool {
+  answer == @answer() and match self {
+    :found(_) | :absent => true
+    :needs(range) => view.lacks(:bytes(range))
+    :needs_size => view.lacks(:size)
   }
 }

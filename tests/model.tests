@@ -4,7 +4,7 @@
 import random { Rng }
 import sniff { Basis, Evidence, Match, Pointer, Range, Sample, Sniffer, Verdict }
 import ./worlds {
-  PlainTest, PlainType, build, random_bytes, random_file, random_table, signatures_of,
+  Origin, PlainTest, PlainType, build, random_bytes, random_file, random_table, signatures_of,
 }
 
 fn target(pointer: Pointer, at: Int, file: [u8]) -> Int? {
@@ -22,10 +22,11 @@ fn target(pointer: Pointer, at: Int, file: [u8]) -> Int? {
   if 0 <= offset <= file.size { Int(offset) } else { none }
 }
 
-fn find_match(plain: PlainTest, file: [u8]) -> Range? {
+fn find_match(plain: PlainTest, previous: Range?, file: [u8]) -> Range? {
   var from: Int = match plain.origin {
     :start => plain.at
     :end => file.size - plain.at
+    :previous => (try previous).at + plain.at
   }
 
   for pointer in plain.via { from = try target(pointer, from, file) }
@@ -52,7 +53,11 @@ fn evidence(types: [PlainType], index: Size, file: [u8]) -> List<Evidence>? {
   }
 
   for alternative, tests in types[index].any_of {
-    ranges = tests.filter_map(plain => find_match(plain, file))
+    var ranges = List<Range>()
+    for plain in tests {
+      ranges.push(find_match(plain, ranges.last(), file) else break)
+    }
+
     if ranges.size == tests.size {
       return above + [Evidence { name: "{index}", alternative, ranges }]
     }
@@ -218,4 +223,18 @@ test "the random worlds have misses, subtypes and ties" {
   for basis in Basis.all {
     expect answers.count(answer => answer?.chosen_by == basis) >= 15
   }
+}
+
+test "the random worlds are often won by tests from the end and from the previous test" {
+  var origins = List<Origin>()
+  for seed in 0..100 {
+    in_many_worlds(u32(seed), (types, file, extension, edit _) => {
+      for step in model(types, file, extension)?.evidence else [] {
+        index = step.name.to_int() else panic("a type's name is its position")
+        origins.extend(types[index].any_of[step.alternative].map(plain => plain.origin))
+      }
+    })
+  }
+
+  for origin in Origin.all { expect origins.count(other => other == origin) >= 15 }
 }

@@ -6,7 +6,14 @@ import ./model { best_of, in_many_worlds, reveal_some }
 import ./worlds { PlainTest, PlainType, build }
 
 // What a test, a signature or a type comes to so far. It's ruled out if it has none of these.
-data Standing { has_passed: Bool = false, wanted: List<Range> = [], wants_size: Bool = false }
+data Standing {
+  has_passed: Bool = false,
+  wanted: List<Range> = [],
+  wants_size: Bool = false,
+
+  // Where a test has passed.
+  at: Int? = none,
+}
 
 fn Standing.is_ruled_out(self) -> Bool { self == Standing {} }
 
@@ -24,10 +31,11 @@ fn target(pointer: Pointer, at: Int, seen: Sample) -> i128 {
   number * pointer.scale + pointer.add + if pointer.is_relative { at } else { 0 }
 }
 
-fn test_standing(plain: PlainTest, seen: Sample) -> Standing {
+fn test_standing(plain: PlainTest, previous: Int?, seen: Sample) -> Standing {
   var from: Int = match plain.origin {
     :start => plain.at
     :end => (seen.size() else return Standing { wants_size: true }) - plain.at
+    :previous => (previous else panic("the previous test hasn't passed")) + plain.at
   }
 
   for pointer in plain.via {
@@ -52,7 +60,9 @@ fn test_standing(plain: PlainTest, seen: Sample) -> Standing {
     })
 
     if not is_possible { continue }
-    at = first_unseen(seen, start, plain.bytes.size) else return Standing { has_passed: true }
+    at = first_unseen(seen, start, plain.bytes.size)
+      else return Standing { has_passed: true, at: start }
+
     range = if is_backward {
       last_gap(seen, max(from, 0), start + plain.bytes.size)
     } else {
@@ -83,8 +93,21 @@ fn all_of(parts: [Standing]) -> Standing {
   }
 }
 
+// A test that counts from one that hasn't passed is left out, so it can't ask for anything.
+fn alternative_standing(tests: [PlainTest], seen: Sample) -> Standing {
+  var parts = List<Standing>(), previous: Int? = none
+  for plain in tests {
+    if plain.origin == :previous and previous is none { continue }
+    standing = test_standing(plain, previous, seen)
+    previous = standing.at
+    parts.push(standing)
+  }
+
+  all_of(parts)
+}
+
 fn signature_standing(plain: PlainType, seen: Sample) -> Standing {
-  alternatives = plain.any_of.map(tests => all_of(tests.map(one => test_standing(one, seen))))
+  alternatives = plain.any_of.map(tests => alternative_standing(tests, seen))
   passed = alternatives.find_where(alternative => alternative.has_passed)
   before = alternatives[..passed else alternatives.size]
   Standing {
@@ -146,7 +169,9 @@ test "from the start and without pointers, reading only ever moves forward" (see
     var direct = copy types
     for edit plain in direct {
       for edit tests in plain.any_of {
-        for edit one in tests { one = PlainTest { ..one, origin: :start, via: [] } }
+        for edit one in tests {
+          one = PlainTest { ..one, origin: :start, at: one.at.abs(), via: [] }
+        }
       }
     }
 

@@ -4,14 +4,14 @@
 import random { Rng }
 import sniff { Format, Pointer, Signature, Sniffer, Test }
 
-pub type Origin = start | end
+pub type Origin = start | end | previous
 
 // A plain description of a test, which the model can read. The mask is never left out.
 pub data PlainTest {
   bytes: List<u8>,
   mask: List<u8>,
   origin: Origin,
-  at: Size,
+  at: Int,
   window: Size,
   via: List<Pointer>,
 }
@@ -44,21 +44,27 @@ pub fn random_table(edit rng: Rng) -> List<PlainType> {
       parent: if rng.chance(0.7) { rng.choice(elders) } else { none },
       priority: if rng.chance(0.6) { 0 } else { rng.between(-1, 1) },
       extension: rng.below(3),
-      any_of: List.filled_by(rng.between(1, 2), _ => {
-        List.filled_by(rng.below(3), _ => random_test(edit rng, origins))
-      }),
+      any_of: List.filled_by(rng.between(1, 2), _ => random_alternative(edit rng, origins)),
     }
   })
 }
 
+fn random_alternative(edit rng: Rng, origins: [Origin]) -> List<PlainTest> {
+  openers = origins.filter(origin => origin != :previous)
+  size = if rng.chance(0.1) { 3 } else { rng.below(3) }
+  List.filled_by(size, index => random_test(edit rng, if index == 0 { openers } else { origins }))
+}
+
 fn random_test(edit rng: Rng, origins: [Origin]) -> PlainTest {
-  size = rng.between(1, 3)
+  // Tests that may be chained are mostly short, or hardly any chain would pass.
+  size = if origins.size > 1 and rng.chance(0.7) { 1 } else { rng.between(1, 3) }
   is_masked = rng.chance(0.4)
+  origin = origins[rng.below(origins.size)]
   PlainTest {
     bytes: random_bytes(edit rng, size),
     mask: List.filled_by(size, _ => u8(if is_masked { rng.below(4) } else { 255 })),
-    origin: origins[rng.below(origins.size)],
-    at: rng.below(8),
+    origin,
+    at: rng.below(8) - if origin == :previous { 4 } else { 0 },
     window: size + if rng.chance(0.5) { 0 } else { rng.below(12) },
     via: List.filled_by(max(0, rng.below(5) - 2), _ => Pointer {
       format: if rng.chance(0.6) { :byte } else { Format.all[rng.below(Format.all.size)] },
@@ -91,5 +97,6 @@ fn build_test(plain: PlainTest) -> Test {
   match plain.origin {
     :start => Test(plain.bytes, plain.at, mask, plain.window, plain.via)
     :end => Test.from_end(plain.bytes, plain.at, mask, plain.window, plain.via)
+    :previous => Test.from_previous(plain.bytes, plain.at, mask, plain.window, plain.via)
   }
 }
