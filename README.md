@@ -1,7 +1,7 @@
 # sniff
 A Stet package that says what type some data is, from a table of byte signatures that you supply.
-Give it the bytes that you have. It returns the most specific type with its evidence, or else the
-range that it needs next. It does no reading of its own.
+Give it the bytes that you have. It returns the most specific type with its evidence, or else
+what it needs next: a range, or the data's size. It does no reading of its own.
 
 Add it to a program with `stet add PATH/TO/THIS/FOLDER local/sniff`.
 
@@ -42,8 +42,8 @@ demo/main.stet has the whole loop for a file, and demo/formats.stet has a table 
 
 ## Signatures
 A `Signature` matches if all the tests of any one of its alternatives pass. `Sniffer(signatures)`
-takes them in any order, and fails on a repeated name, an unknown parent, a cycle of parents or an
-empty `any_of`.
+takes them in any order, and fails on a repeated name, an unknown parent, a cycle of parents, an
+empty `any_of`, or an alternative that begins with `Test.from_previous`.
 
 | `Test(bytes, …)` | Meaning |
 |-|-|
@@ -51,6 +51,17 @@ empty `any_of`.
 | `mask: "\xff\xdf"` | Only these bits are compared. It has a byte for each of `bytes`. |
 | `window: 1024` | The bytes may lie anywhere in this many, counting from the offset. |
 | `via: [Pointer { format: :le32 }]` | `at` holds an unsigned number, and the offset is `number * scale + add`. With `is_relative`, that counts from where the number is. In a longer list, each pointer leads to the next. |
+
+Two more kinds of test take the same arguments, and count `at` from somewhere else:
+
+| Test | Where it looks |
+|-|-|
+| `Test.from_end("TAG", at: 128)` | Where the last 128 bytes begin. A window still runs forward from there. With no pointers, it takes the last match in its window, and asks for bytes from the back. |
+| `Test.from_previous("=", at: 3)` | 3 bytes on from where the match of the test just before it begins. `at` may be negative. Only that one match is tried, and nothing is asked for until it's found. |
+
+For both, a window that would begin before the data is cut at offset 0, and other bytes or numbers
+there fail the test. Pointers lead on just as they do from the start. Evidence and requests always
+count from the start.
 
 Among the types that match:
 1. A subtype beats its parent.
@@ -63,6 +74,32 @@ Among the types that match:
 
 A match's `evidence` says, for the type and each ancestor, which alternative passed and where.
 
+### Looking in a ZIP's directory
+A ZIP's last record says where its directory is. This finds the record, follows the number at 16 in
+it, and searches from there to the end. For a docx of 30 MB, it reads 4 bytes and the last 64 KB.
+
+```stet
+Signature { name: "zip", any_of: [[Test("PK\x03\x04")]] },
+Signature {
+  name: "docx",
+  parent: "zip",
+  any_of: [[
+    Test.from_end("PK\x05\x06", at: 65_557, window: 65_557),
+    Test.from_previous("word/document.xml", at: 16, window: 1 << 56, via: [Pointer { format: :le32 }]),
+  ]],
+},
+```
+
+A ZIP that merely stores a docx stays a `zip`. But there's a good deal that this can't tell:
+- It finds text, and not a member, so "old/word/document.xml.bak" or a comment will do. The demo
+  rules out longer paths, by matching the whole directory entry with a mask.
+- It doesn't look inside a member, so it can't tell a docx from a docm or from a forgery. It misses
+  a docx whose main part has another name, as the demo misses a jar with no manifest.
+- It doesn't read ZIP64's 64-bit offsets, or allow for data that was put in front of the archive.
+  Then it searches from the wrong place or not at all, and may read far more.
+- It trusts the last "PK\x05\x06". One in the archive's comment hides the real record, and a ZIP
+  that's cut off soon after a stored docx is judged by that docx's record.
+
 ## Partial data
 | Call | Use |
 |-|-|
@@ -71,9 +108,15 @@ A match's `evidence` says, for the type and each ancestor, which alternative pas
 | `seen.end_at(offset)` | Any offset at which a read returned nothing. It's only a bound on the size. |
 | `seen.push(bytes)`, `seen.finish()` | The next chunk of a stream, and its end. Both count from the furthest byte seen, even one given by `add`. |
 
+A test from the end waits until the size is known: it has been stated, or the stream has finished,
+or the byte just before the bound has been seen, or the bound is 0. If a type that could still win
+or tie is waiting for that, and no range is wanted, the verdict is `:needs_size`, with the match so
+far. If you can't learn the size, read on to the end and call `finish`.
+
 A sample keeps every byte that it's given, since a pointer may lead backward. A pointer can also
 lead far ahead, so if you can't seek, set yourself a limit, and then use the match so far that comes
-with `:needs`. A call fails if it contradicts the sample, as when a file changes while you read it.
+with `:needs`. A call fails if it contradicts the sample, as when a file changes while you read it,
+or a stream finishes short of its stated size.
 
 Each `sniff` tests the table afresh, so read all of a range before you call it again. If you call it
 after every chunk of a stream instead, a wide search takes time in the square of the stream's size.

@@ -3,6 +3,7 @@
 import sniff { Pointer, Signature, Sniffer, Test }
 
 const zip = "application/zip"
+const office = "application/vnd.openxmlformats-officedocument"
 const dos = "application/x-dosexec"
 const elf = "application/x-elf"
 const ole = "application/x-ole-storage"
@@ -38,7 +39,11 @@ pub fn sniffer() -> Sniffer {
       name: "application/epub+zip",
       parent: zip,
       any_of: [[Test("mimetypeapplication/epub+zip", at: 30)]],
+      priority: 1,  // Its header settles the matter, so the directory needn't be read.
     },
+    zip_with("word/document.xml", "{office}.wordprocessingml.document", "*.docx"),
+    zip_with("xl/workbook.xml", "{office}.spreadsheetml.sheet", "*.xlsx"),
+    zip_with("META-INF/MANIFEST.MF", "application/java-archive", "*.jar"),
     Signature { name: elf, any_of: [[Test("\x7fELF")]] },
     Signature {
       name: "application/x-object",
@@ -59,6 +64,20 @@ pub fn sniffer() -> Sniffer {
     Signature { name: "application/msword", any_of: [[Test(ole_header)]], hints: ["*.doc"] },
     Signature { name: "application/vnd.ms-excel", any_of: [[Test(ole_header)]], hints: ["*.xls"] },
   ])
+}
+
+// A subtype for each ZIP whose directory lists a member.
+fn zip_with(member: Str, name: Str, hint: Str) -> Signature {
+  // The last record has 22 bytes and a comment of up to 65,535. It says where the directory is.
+  last_record = Test.from_end("PK\x05\x06", at: 65_557, window: 65_557)
+
+  // An entry has its name's size at 28, and its name at 46. Testing both rules out a longer path.
+  entry = concat(["PK\x01\x02", [0; 24], u16(member.size).le_bytes(), [0; 16], member])
+  mask = concat([[0xff; 4], [0; 24], [0xff; 2], [0; 16], List.filled(member.size, u8(0xff))])
+  directory = Pointer { format: :le32 }
+  listing = Test.from_previous(entry, at: 16, mask: mask, window: 1 << 56, via: [directory])
+
+  Signature { name, parent: zip, any_of: [[last_record, listing]], hints: [hint] }
 }
 
 const ole_header: [u8] = "\xd0\xcf\x11\xe0\xa1\xb1\x1a\xe1"

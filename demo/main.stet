@@ -18,6 +18,9 @@ fn identify_file(sniffer: Sniffer, path: Path) -> Match? {
         count = file.read_at(range.at, edit buffer)
         if count == 0 { seen.end_at(range.at) } else { seen.add(range.at, buffer[..count]) }
       }
+
+      // A device doesn't report its size, and may be far too large to read to its end.
+      :needs_size(so_far) if file.stat().kind != :file => return so_far
       :needs_size(_) => seen.set_size(file.size())
     }
   }

@@ -1,4 +1,5 @@
 import system { FakeDisk }
+import ../tests/zip_files { zip_of }
 
 with Fs, Disk, FileInfo, FileControl = FakeDisk.new()
 
@@ -30,4 +31,35 @@ test "an old Office file's name says which kind it is" {
   header: [u8] = "\xd0\xcf\x11\xe0\xa1\xb1\x1a\xe1"
   expect type_of(header, "Budget.XLS") == "application/vnd.ms-excel"
   expect type_of(header) == "application/x-ole-storage"
+}
+
+const docx = "application/vnd.openxmlformats-officedocument.wordprocessingml.document"
+const xlsx = "application/vnd.openxmlformats-officedocument.spreadsheetml.sheet"
+const jar = "application/java-archive"
+
+test "a ZIP's directory says whether it's a docx, an xlsx or a jar" {
+  (member, name) =
+    each(("word/document.xml", docx), ("xl/workbook.xml", xlsx), ("META-INF/MANIFEST.MF", jar))
+
+  archive = zip_of([("first", zeros(100_000)), (member, zeros(9))], each(0, 65_535))
+  expect type_of(archive, "wrong.jar") == name
+  expect type_of(archive[..archive.size / 2]) == "application/zip"
+}
+
+test "a ZIP that only stores a docx, or has a longer path, is just a ZIP" {
+  stored = zip_of([("word/document.xml", zeros(9))])
+  member = each("r.docx", "r/word/document.xml", "word/document.xml.bak")
+  expect type_of(zip_of([(member, stored)])) == "application/zip"
+  expect type_of(zip_of([])) == "application/zip"
+}
+
+test "a ZIP that lists the members of two kinds goes by its name" {
+  both = zip_of([("word/document.xml", zeros(9)), ("META-INF/MANIFEST.MF", zeros(9))])
+  expect type_of(both, "a.jar") == jar and type_of(both, "a.docx") == docx
+}
+
+test "an EPUB goes by its header, whatever its directory lists" {
+  book =
+    zip_of([("mimetype", concat(["application/epub+zip"])), ("META-INF/MANIFEST.MF", zeros(9))])
+  expect type_of(book, "a.jar") == "application/epub+zip"
 }

@@ -1,0 +1,66 @@
+// Reads a ZIP's directory with the signature that README.md shows.
+
+import sniff { Pointer, Range, Sample, Signature, Sniffer, Test }
+
+// Makes a ZIP whose members are stored uncompressed. Their dates and checksums are left at 0.
+pub fn zip_of(members: [(Text, List<u8>)], comment_size: u16 = 0) -> List<u8> {
+  var archive = List<u8>(), directory = List<u8>()
+  for (name, contents) in members {
+    size = u32(contents.size).le_bytes()
+    details = concat([[0; 14], size, size, u16(name.size).le_bytes(), [0; 2]])
+    offset = u32(archive.size).le_bytes()
+    directory.extend(concat(["PK\x01\x02", [0; 2], details, [0; 10], offset, name]))
+    archive.extend(concat(["PK\x03\x04", details, name, contents]))
+  }
+
+  count = u16(members.size).le_bytes()
+  place = concat([u32(directory.size).le_bytes(), u32(archive.size).le_bytes()])
+  comment = concat([comment_size.le_bytes(), List.filled(comment_size, u8('c'))])
+  concat([archive, directory, "PK\x05\x06", [0; 4], count, count, place, comment])
+}
+
+fn zip_and_docx() -> Sniffer {
+  Sniffer([
+    Signature { name: "zip", any_of: [[Test("PK\x03\x04")]] },
+    Signature {
+      name: "docx",
+      parent: "zip",
+      any_of: [
+        [
+          Test.from_end("PK\x05\x06", at: 65_557, window: 65_557),
+          Test.from_previous("word/document.xml", at: 16, window: 1 << 56, via: [
+            Pointer { format: :le32 },
+          ]),
+        ],
+      ],
+    },
+  ])
+}
+
+fn docx_of(size: Size, comment_size: u16 = 0) -> List<u8> {
+  zip_of(
+    [("word/media/image1.png", List.filled(size, u8(7))), ("word/document.xml", [])],
+    comment_size,
+  )
+}
+
+test "a docx of 30 MB is known by its header, its size and its last 64 KB" {
+  file = docx_of(30 << 20, each(0, 1000))
+  sniffer = zip_and_docx()
+  var seen = Sample()
+  expect sniffer.sniff(seen) == :needs(Range { at: 0, size: 4 }, none)
+  seen.add(0, file[..4])
+  expect sniffer.sniff(seen) is :needs_size(some(so_far)) and so_far.name == "zip"
+  seen.set_size(file.size)
+  tail = Range { at: file.size - 65_536, size: 65_536 }
+  expect sniffer.sniff(seen) is :needs(range, _) and range == tail
+  seen.add(tail.at, file[tail.at..])
+  expect sniffer.sniff(seen) is :final(some(best)) and best.name == "docx"
+
+  expect sniffer.identify(file[..file.size / 2])?.name == "zip"
+}
+
+test "a ZIP that only stores a docx isn't one" {
+  expect zip_and_docx().identify(docx_of(9))?.name == "docx"
+  expect zip_and_docx().identify(zip_of([("r.docx", docx_of(9))]))?.name == "zip"
+}
