@@ -57,6 +57,57 @@ fn large_data() {
   })
 }
 
+fn back_searcher(bytes: [u8], mask: [u8] = []) -> Sniffer {
+  search = Test.from_end(bytes, at: 1 << 50, mask: mask, window: 1 << 50)
+  Sniffer([Signature { name: "start", any_of: [[search]] }])
+}
+
+fn is_found_first(sniffer: Sniffer, seen: Sample) -> Bool {
+  sniffer.sniff(seen) is :final(some(best)) and best.evidence[0].ranges[0].at == 0
+}
+
+fn large_data_from_the_end() {
+  data = concat(["TOP!", List.filled(data_size - 4, u8('t'))])
+  timed("a backward search of 64 MB", () => back_searcher("TOP!").identify(data) is not none)
+  timed("a masked backward search of 64 MB", () => {
+    back_searcher("TOP!", "\xdf\xdf\xdf\xff").identify(data) is not none
+  })
+
+  timed("a backward search of 64 MB for 1 MB that nearly matches everywhere", () => {
+    half = data.last_items(1 << 19)
+    back_searcher(data[..1 << 20]).identify(data) is not none
+      and back_searcher(concat([half, "x", half])).identify(data) is none
+  })
+
+  timed("64 MB, read backward as it's asked for", () => {
+    sniffer = back_searcher("TOP!")
+    var seen = Sample()
+    seen.set_size(data_size)
+    while sniffer.sniff(seen) is :needs(range, _) {
+      seen.add(range.at, data[range.at..range.at + range.size])
+    }
+
+    is_found_first(sniffer, seen)
+  })
+
+  timed("64 MB of unknown size, read on to the end", () => {
+    sniffer = back_searcher("TOP!")
+    var seen = Sample()
+    while sniffer.sniff(seen) is :needs_size(_) {
+      chunk = data[seen.extent()..].first_items(4096)
+      if chunk.is_empty() { seen.finish() } else { seen.push(chunk) }
+    }
+
+    is_found_first(sniffer, seen)
+  })
+
+  timed("a chain of a million tests", () => {
+    chain = [Test.from_end("t", at: 1)] + List.filled(999_999, Test.from_previous("t", at: -1))
+    best = Sniffer([Signature { name: "chain", any_of: [chain] }]).identify(data)
+    best is some(found) and found.evidence[0].ranges.last()?.at == data_size - 1_000_000
+  })
+}
+
 fn large_tables() {
   wide = Sniffer(List.filled_by(10_000, n => Signature { name: "{n}", any_of: [[Test("{n};")]] }))
   timed("1,000 files against 10,000 signatures", () => {
@@ -76,5 +127,6 @@ fn large_tables() {
 
 fn main() {
   large_data()
+  large_data_from_the_end()
   large_tables()
 }
