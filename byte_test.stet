@@ -92,29 +92,25 @@ internal fn Test.check(self, view: View, previous: Outcome = :absent) -> Outcome
   proved require previous.gives(previous.answer(), view)
   claim result.gives(@answer(view, previous.answer()), view)
 
-  match @offset {
-    :from_start(at) => @check_at(view, at)
-    :from_end(distance) => {
-      size = view.size() else return :needs_size
-      @check_at(view, size - distance)
-    }
+  // This counts from the start of the data, and may be before it.
+  var at: Int = match @offset {
+    :from_start(distance) => distance
+    :from_end(distance) => (view.size() else return :needs_size) - distance
     :from_previous(distance) => {
-      :found(at) = previous else return previous
-      if distance > view.end() - at { :absent } else { @check_at(view, at + distance) }
+      :found(base) = previous else return previous
+      if distance > view.end() - base { return :absent }
+      base + distance
     }
   }
-}
 
-// Here the offset counts from the start of the data, and may be before it.
-fn Test.check_at(self, view: View, at: Int) -> Outcome {
-  require at <= max_size
-  claim result.gives(@answer_at(view, at), view)
+  if not @via.is_empty() {
+    if at < 0 { return :absent }
+    place = follow_all(view, at, @via)
+    :found(target) = place else return place
+    at = target
+  }
 
-  if @via.is_empty() { return @search(view, at) }
-  if at < 0 { return :absent }
-  place = follow_all(view, at, @via)
-  :found(target) = place else return place
-  @search(view, target)
+  @search(view, at)
 }
 
 // The window is cut to the data. One that only just holds the bytes is then too small, and fails.
