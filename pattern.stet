@@ -235,7 +235,7 @@ spec fn Pattern.fits(self, index: Int, byte: u8) -> Bool {
 
 // Once a search is settled, more bytes and an earlier end leave it as it is.
 pub proof fn search_lasts(pattern: Pattern, earlier: View, later: View, from: Int, to: Int) {
-  require later.extends(earlier), 0 <= from <= 1 << 56
+  require later.extends(earlier), 0 <= from
 
   spec before = pattern.first_place(earlier, from, min(to, earlier.end()))
 

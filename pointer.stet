@@ -115,7 +115,7 @@ pub proof fn formats_are_as_named(format: Format, bytes: [u8], at: Size) {
 
 // More bytes don't move a destination, though the data may turn out to end before it.
 pub proof fn destination_lasts(earlier: View, later: View, start: Int, pointers: [Pointer]) {
-  require later.extends(earlier), 0 <= start <= 1 << 56
+  require later.extends(earlier), 0 <= start
   decreases pointers.size
 
   spec before = destination(earlier, start, pointers)
@@ -134,7 +134,7 @@ pub proof fn destination_lasts(earlier: View, later: View, start: Int, pointers:
 }
 
 proof fn target_lasts(earlier: View, later: View, start: Int, pointer: Pointer) {
-  require later.extends(earlier), 0 <= start <= 1 << 56
+  require later.extends(earlier), 0 <= start
 
   spec before = pointer.target(earlier, start)
   spec after = pointer.target(later, start)

@@ -71,7 +71,13 @@ internal fn Signature.evidence(self, view: View, alternative: Size) -> Evidence 
   claim @is_shown_by(result, view)
 
   var ranges = List<Range>(), outcome = Outcome.absent
-  for byte_test in @any_of[alternative] {
+  for done, byte_test in @any_of[alternative] {
+    invariant outcome.gives(answer_of(@any_of[alternative], done - 1, view), view)
+    invariant ranges.size == done and every index, range in ranges {
+      answer_of(@any_of[alternative], index, view) == :at(range.at)
+        and range.size == @any_of[alternative][index].byte_count()
+    }
+
     outcome = byte_test.check(view, outcome)
     :found(at) = outcome else panic("evidence was wanted of a test that didn't pass")
     ranges.push(Range { at, size: byte_test.size() })
