@@ -186,6 +186,10 @@ spec fn Test.place(self, view: View, at: Int) -> Answer {
 // How many bytes the test was made from, which is what the claims say that its evidence covers.
 internal spec fn Test.byte_count(self) -> Int { @pattern.bytes.size }
 
+// Whether the test was made by `from_previous`, by which the claims say what a table may begin
+// with.
+internal spec fn Test.is_chained(self) -> Bool { @offset is :from_previous(_) }
+
 // Once a test has passed or failed, more bytes and the size leave it as it is, if the same goes for
 // the previous test, whose answers are `before` and `after`.
 pub proof fn answer_lasts(

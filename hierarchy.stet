@@ -153,7 +153,7 @@ pub spec fn is_valid_table(signatures: [Signature]) -> Bool {
 spec fn are_well_formed(signatures: [Signature]) -> Bool {
   every index, signature in signatures {
     signature.any_of.size > 0
-      and (every tests in signature.any_of { tests.size == 0 or not tests[0].needs_previous() })
+      and (every tests in signature.any_of { tests.size == 0 or not tests[0].is_chained() })
       and every other in 0..index { signatures[other].name != signature.name }
   }
 }
