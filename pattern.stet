@@ -265,8 +265,6 @@ pub proof fn backward_search_lasts(
   prove every start: Int {
     if pattern.is_ruled_out(earlier, start) { pattern.is_ruled_out(later, start) }
   }
-
-  if before is :at(at) { place_lasts(pattern, earlier, later, at) }
 }
 
 proof fn place_lasts(pattern: Pattern, earlier: View, later: View, start: Int) {

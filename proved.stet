@@ -25,6 +25,7 @@ pub fn known_size_lasts(before: Sample, arrivals: [Arrival]) -> Bool {
 
   var after = copy before
   for arrival in arrivals {
+    // Keeping a known size is part of what it means to extend a view.
     invariant View.partial(after).extends(:partial(before))
 
     apply(edit after, arrival) catch _ {}

@@ -45,10 +45,6 @@ internal fn Signature.check(self, view: View) -> Status {
 
   var need: Need? = none
   for alternative, tests in @any_of {
-    invariant if need is some(first) {
-      any index in 0..alternative { one_wants(@any_of[index], first, view) }
-    }
-
     invariant every other: Need {
       every index in 0..alternative {
         if one_wants(@any_of[index], other, view) { goes_first(need, other) }

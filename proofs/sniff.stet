@@ -53,8 +53,10 @@ proof fn best_lasts(
     spec winner = indexes.find_where(index => sniffer.reports(a, index, before, file_name))
     spec other = indexes.find_where(index => sniffer.reports(b, index, after, file_name))
 
-    // Each match reports some type, so both searches find one.
+    // Each index is at its own position in the list.
     prove every index in 0..sniffer.entries.size { indexes[index] == index }
+
+    // Each match reports some type, so both searches find one.
     prove winner is not none and other is not none
     if winner is some(i) and other is some(j) {
       report_lasts(sniffer, before, after, file_name, a, i, b, j)
