@@ -43,12 +43,8 @@
   for "Makefile" the hint `makefile*` beats `makefile`.
 
 ### Tests
-- A test from the end is undecided until the size is known, however small the bound is. With no
-  pointers it takes the last match in its window. Every other test takes the first.
-- A test from the previous one counts from where that one's match begins, tries no other match, and
-  asks for nothing until that one has passed. A table is refused if an alternative begins with one.
-- A window that's cut at offset 0 still ends where it would have. Other bytes or numbers that would
-  begin before the data fail the test.
+- A test from the end is undecided until the size is known, even if the bound is too small for it.
+- A window that's cut at offset 0 still ends where it would have.
 - A masked byte has to be present and seen, even if its mask is 0.
 - An alternative with no tests, `[[]]`, matches all data. That makes a fallback type, given the
   lowest priority. As a subtype, it always beats its parent.
@@ -60,7 +56,6 @@
 - The lowest missing offset is asked for first, among the types that could still win or tie. Of
   two ranges at that offset, the larger is. A subtype waits for its ancestors' bytes as well as its
   own.
-- The size is asked for only when one of those types waits for it, and none of them wants a range.
 - A search asks for 64 KB from its first missing byte that matters, or for as much as it has been
   through if that's more, but never goes beyond its window.
 - A test from the end with no pointers asks from the back, even if it has no window. It asks for the
@@ -68,10 +63,12 @@
 
 ### Samples
 - A pushed chunk lands after the furthest byte seen, even one that `add` gave further ahead.
-- The size is known once it's stated, or a stream is finished, or the byte just before the bound has
-  been seen, or the bound is 0. A stated size is also a bound.
-- Stating a size is refused if it contradicts a size that's known, or else a smaller bound or the
-  furthest byte seen. After it, a smaller bound is refused, and so is finishing short of it. Each of
-  these refusals gives the two numbers that disagree.
+- A stated size is also a bound. Stating it is refused if it contradicts a size that's known, or
+  else a smaller bound or the furthest byte seen. After it, a smaller bound is refused, and so is
+  finishing short of it. Each of these refusals gives the two numbers that disagree.
 - A refused `add` or `push` names the first byte given that's past the end, or if there's none, the
   first that changed. If no size was stated, a refused `end_at` names the furthest byte seen.
+
+### The demo
+- A ZIP that lists the members of two of docx, xlsx and jar is a tie. An EPUB's header outranks them.
+- A device has no size to give, so the demo reports the match so far, and a docx on one is a ZIP.

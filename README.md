@@ -85,7 +85,12 @@ Signature {
   parent: "zip",
   any_of: [[
     Test.from_end("PK\x05\x06", at: 65_557, window: 65_557),
-    Test.from_previous("word/document.xml", at: 16, window: 1 << 56, via: [Pointer { format: :le32 }]),
+    Test.from_previous(
+      "word/document.xml",
+      at: 16,
+      window: 1 << 56,
+      via: [Pointer { format: :le32 }],
+    ),
   ]],
 },
 ```
@@ -127,13 +132,19 @@ Adding bytes in a random order slows down once there are tens of thousands of ga
 
 ## What's proved
 For every table and all data:
-- A final verdict for a given name, with its evidence and its ties, never changes, whatever is added
-  to the sample. It's also what `identify` returns for any whole file that fits the sample.
+- A final verdict for a given name, with its evidence and its ties, never changes, whatever the
+  sample is told. It's also what `identify` returns for any whole file that fits the sample.
 - A type is reported only if its signature and each of its ancestors' match the bytes seen. Its
-  evidence gives the first alternative that has passed, and the first place and the size of each
-  test's match.
+  evidence gives the first alternative that has passed, and the place and the size of each test's
+  match.
 - If any type has matched, one is reported, and no other such type is a subtype of it or outranks
-  it. A search only counts as passed once no earlier place in its window could match.
+  it. A search only counts as passed once no earlier place in its window could match, or no later
+  one if it's from the end and has no pointers.
+- A test from the end is measured from the exact size, and is undecided until that's known. A test
+  from the previous one is measured from the match that that one takes, and asks for nothing until
+  then. Their windows are cut at offset 0.
+- A sample knows its size in just the four cases above, and a known size never changes. A sample
+  that's only told the truth about a file refuses nothing, and any size that it knows is the file's.
 - A name only chooses among the types that tie, by the third rule above, and `chosen_by` says what
   settled it. The others are named in the order in which you listed them.
 - A pointer is read in the size and byte order that its format names, its arithmetic is exact, and
@@ -141,11 +152,15 @@ For every table and all data:
 - A range that's asked for starts at a byte that's missing, and stops by the known end. It's the
   lowest that's wanted by a type that isn't yet outranked, or by such a type's ancestor, and the
   largest at that offset. Its size is the rest of a pointer, or for a search is as in NOTES.md.
+- The size is asked for only if it isn't known, one of those types waits for it, and none of them
+  wants a range.
 - Nothing is asked for once every open type is outranked, and complete data always gets a final
-  verdict. If you read what's asked for from a file that doesn't change, even a byte at a time, you
-  reach a final verdict, and it's the whole file's.
-- A sample holds exactly the bytes that it was given. It refuses only what contradicts them or its
-  end, and names the offset that's at fault.
+  verdict. If you give what's asked for from a file that doesn't change, even a byte at a time, you
+  reach a final verdict, and it's the whole file's. That holds whether you state the size or read on
+  to the end.
+- A sample holds exactly the bytes that it was given. It refuses just what contradicts them, its
+  bound or its size. A refusal changes nothing, and names the offset that's at fault, or the two
+  numbers that disagree.
 - A table or a test is refused just when it has one of the faults that are listed here or in
   NOTES.md.
 - `Sniffer(…)`, `sniff` and `identify` always end, and never panic.
@@ -156,12 +171,14 @@ out. No rule rests on a check at run time.
 ## What's only tested
 - Whether a hint matches a name, which is left to `glob`. It's proved only that `glob` is given the
   name's last part and the hint in lower case, and that the longest hint that it accepts counts.
-- Which fault a refused table or test is blamed on, and the wording of all messages.
-- That requests only move forward if the table has no pointers.
-- Speed. test/large.stet runs 64 MB of data and 10,000 signatures, and checks the answers. It prints
-  the times but sets no limit on them, so it only notices a slowdown that's drastic. The same goes
-  for the tests that give a million blocks out of order.
-- The demo's loop and some of its formats.
+- Which fault and which type a refused table or test is blamed on, which contradiction is named if a
+  size has several, and the wording of all messages.
+- That requests only move forward if all the tests count from the start and have no pointers.
+- Speed. test/large.stet searches 64 MB of data in both directions, runs 10,000 signatures and a
+  chain of a million tests, and checks the answers. It prints the times but sets no limit on them,
+  so it only notices a slowdown that's drastic. The same goes for the tests that give a million
+  blocks out of order.
+- The ZIP signature above, the demo's loop and some of its formats.
 
 The tests also compare verdicts, requests and hints with plain models, on random tables of up to 40
 types and with bytes arriving in any order.

@@ -1,5 +1,5 @@
-// Works out which types the contents favor, and what could still change that. Nothing here
-// sees the file's name.
+// Works out which types the contents favor, and what could still change that. Nothing here sees the
+// file's name.
 
 part proofs/ranking
 
