@@ -70,5 +70,5 @@
   first that changed. If no size was stated, a refused `end_at` names the furthest byte seen.
 
 ### The demo
-- A ZIP that lists the members of two of docx, xlsx and jar is a tie. An EPUB's header outranks them.
+- A ZIP that lists the members of two of docx, xlsx and jar is a tie. An EPUB's header beats them.
 - A device has no size to give, so the demo reports the match so far, and a docx on one is a ZIP.
