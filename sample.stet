@@ -248,6 +248,13 @@ fn Sample.fill_gap(edit self, at: Size, bytes: [u8]) -> Size {
     @pieces.insert(index, Piece(at, bytes[..count]))
   }
 
+  // Each old piece lies within a new one. Naming that one spares the prover a long search.
+  spec before = (old self).pieces.items()
+  prove every i, piece in before {
+    holder = @pieces.items()[if i < index { i } else { i + @pieces.size - before.size }]
+    holder.at <= piece.at and piece.end() <= holder.end()
+  }
+
   count
 }
 
