@@ -261,10 +261,6 @@ pub proof fn backward_search_lasts(
   spec before = pattern.last_place(earlier, from, to)
 
   claim before is :open(_, _) or pattern.last_place(later, from, to) == before
-
-  prove every start: Int {
-    if pattern.is_ruled_out(earlier, start) { pattern.is_ruled_out(later, start) }
-  }
 }
 
 proof fn place_lasts(pattern: Pattern, earlier: View, later: View, start: Int) {
