@@ -1,18 +1,19 @@
 # Notes
 
 ## Open questions about the spec
-- **Is a window cut at offset 0 if it's a pointer that leads before the data?** The ticket on
-  trailers cuts "a window that would begin before the data", but also has pointers "lead on as
-  today". Here such a pointer fails its test, wherever the test counts from, as rule 5 has it.
+- **Should a test for absence pass if its offset is outside the data?** Its ticket passes it "if the
+  bytes are nowhere in its window", but SPEC.md and rule 5 fail any such test, and they're kept. So
+  "no PE where this number points" fails if the number is cut off or points outside the data, and
+  "no x at 9" fails on 8 bytes. The edges are under "Tests for absence".
 
 ## Rules that must always hold
 1. A final verdict never changes when more bytes or the size arrive, in whatever order they come.
 2. A type is reported only if its signature matches the data, and so does each of its ancestors'.
 3. No type that matches is more specific than the one reported, or outranks it.
 4. A file's name only chooses among types that tie on their contents.
-5. An offset that points outside the data fails that test, and nothing else. The exception is a
-   window that counts from the end or from the previous test, with no pointers, which is cut at
-   offset 0. No data causes a panic.
+5. An offset that points outside the data fails that test, even one for absence, and nothing else.
+   The exception is a window that counts from the end or from the previous test, with no pointers,
+   which is cut at offset 0. No data causes a panic.
 6. I'm never asked for bytes in vain: a range starts at a byte that I haven't given, and stays
    within the end that I've told of. So complete data always gets a final verdict.
 7. A test is only ever measured from the data's exact size, never from a bound, and a known size
@@ -20,6 +21,8 @@
 8. If I give whatever is asked for, bytes or size, I reach a final verdict, and it's the whole
    file's.
 9. I'm never asked for a size that's known.
+10. A test for absence never passes on data that has those bytes in its window.
+11. Tests for absence don't affect the answers, requests or speed of a table that has none.
 
 ## Other rules
 ### Verdicts
@@ -45,12 +48,24 @@
 ### Tests
 - A test from the end is undecided until the size is known, even if the bound is too small for it.
 - A window that's cut at offset 0 still ends where it would have.
+- A pointer that leads before the data fails its test, wherever the test counts from. Its window
+  isn't cut at offset 0.
 - A masked byte has to be present and seen, even if its mask is 0.
 - An alternative with no tests, `[[]]`, matches all data. That makes a fallback type, given the
   lowest priority. As a subtype, it always beats its parent.
 - A test is refused if it has no bytes, a mask of another size, or a window smaller than its bytes.
 - Offsets go up to 2^56, the largest size in Stet. A pointer that leads further, or to a negative
   offset, fails its test without asking for bytes.
+
+### Tests for absence
+- A window may begin just where the data ends, and then the test passes. So "no = after KEY" passes
+  on "KEY". A pointer has to lead to one of the data's bytes, as it does for any test.
+- A test with no `window` has one of its bytes' size, which is cut at offset 0 like any other. It
+  passes if the cut leaves too little to hold the bytes, or nothing. So "no # before KEY" passes on
+  "KEY".
+- If a bound leaves no room for the bytes, but the offset may yet be outside the data, the test asks
+  for the one byte that settles that: the one before its window, or the one that a pointer leads to.
+- Turning a test for absence into one again changes nothing.
 
 ### Requests
 - The lowest missing offset is asked for first, among the types that could still win or tie. Of
@@ -70,5 +85,6 @@
   first that changed. If no size was stated, a refused `end_at` names the furthest byte seen.
 
 ### The demo
+- An empty file has no zero byte, so it's text/plain.
 - A ZIP that lists the members of two of docx, xlsx and jar is a tie. An EPUB's header beats them.
 - A device has no size to give, so the demo reports the match so far, and a docx on one is a ZIP.
