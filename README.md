@@ -59,9 +59,16 @@ Two more kinds of test take the same arguments, and count `at` from somewhere el
 | `Test.from_end("TAG", at: 128)` | Where the last 128 bytes begin. A window still runs forward from there. With no pointers, it takes the last match in its window, and asks for bytes from the back. |
 | `Test.from_previous("=", at: 3)` | 3 bytes on from where the match of the test just before it begins. `at` may be negative. Only that one match is tried, and nothing is asked for until it's found. |
 
-For both, a window that would begin before the data is cut at offset 0, and other bytes or numbers
-there fail the test. Pointers lead on just as they do from the start. Evidence and requests always
-count from the start.
+For both, a window that would begin before the data is cut at offset 0. Other bytes there aren't
+found, and a number there fails the test. Pointers lead on just as they do from the start. Evidence
+and requests always count from the start.
+
+`.absent()` turns any of these into a test for absence, as in
+`Test.from_end("%%EOF", at: 1024, window: 1024).absent()`. It looks in the same place, and passes if
+the bytes are nowhere in its window. While the plain test is undecided, it asks for the same range,
+or for the size. Its match is 0 bytes where its window begins, after any cut at offset 0, and a test
+that counts from it counts from there. It isn't quite the plain test's opposite: both fail if the
+offset is beyond the end, a pointer leads outside the data, or the test that they count from fails.
 
 Among the types that match:
 1. A subtype beats its parent.

@@ -1,9 +1,9 @@
-// One test of a signature: some bytes, and where to look for them.
+// One test of a signature: some bytes, where to look for them, and whether they should be there.
 
 import ./pattern { Pattern, backward_search_lasts, search_lasts }
 import ./pointer { Pointer, destination, destination_lasts, follow_all }
 import ./sample { max_size }
-import ./view { Answer, Outcome, View }
+import ./view { Answer, Outcome, Range, View }
 
 pub table InvalidTest | message: Str {
   no_bytes            | "a test has no bytes to look for"
@@ -18,7 +18,13 @@ pub InvalidTest is Shown {
 // Where a test's window begins, or its first pointer if it has any.
 type Offset = from_start(Size) | from_end(Size) | from_previous(Int)
 
-pub type Test { pattern: Pattern, offset: Offset, via: List<Pointer>, window: Size }
+pub type Test {
+  pattern: Pattern,
+  offset: Offset,
+  via: List<Pointer>,
+  window: Size,
+  is_for_absence: Bool = false,
+}
 
 // Makes a test that passes if the data has `bytes` at the offset `at`.
 // - `mask`: only the bits that are set in it are compared.
@@ -81,10 +87,21 @@ pub fn Test.from_previous(
   Test { ..Test(bytes, 0, mask, window, via), offset: :from_previous(at) }
 }
 
+// Makes a test that looks where this one does, and passes if the bytes are nowhere in its window.
+// Its match is 0 bytes at the window's start. Like any test, it fails if its offset points outside
+// the data.
+pub fn Test.absent(take self) -> Test {
+  claim result == Test { ..self, is_for_absence: true }
+
+  Test { ..self, is_for_absence: true }
+}
+
 internal fn Test.needs_previous(self) -> Bool { @offset is :from_previous(_) }
 
 // Returns how many bytes a match covers.
-internal fn Test.size(self) -> Size { @pattern.bytes.size }
+internal fn Test.size(self) -> Size {
+  if @is_for_absence { 0 } else { @pattern.bytes.size }
+}
 
 // Looks for the place at which the test passes, given the outcome of the one before it. A test that
 // counts from that one shares its outcome until it has passed, and so asks for nothing of its own.
@@ -110,7 +127,8 @@ internal fn Test.check(self, view: View, previous: Outcome = :absent) -> Outcome
     at = target
   }
 
-  @search(view, at)
+  outcome = @search(view, at)
+  if @is_for_absence { @check_absence(view, max(at, 0), outcome) } else { outcome }
 }
 
 // The window is cut to the data. One that only just holds the bytes is then too small, and fails.
@@ -126,6 +144,20 @@ fn Test.search(self, view: View, at: Int) -> Outcome {
   } else {
     @pattern.search(view, from, to)
   }
+}
+
+// Turns the outcome of searching the window at `from` into that of a test for absence.
+fn Test.check_absence(self, view: View, from: Size, search: Outcome) -> Outcome {
+  if search is :found(_) { return :absent }
+  if search is :needs(_) | :needs_size { return search }
+
+  // A window may begin where the data ends, but a pointer has to lead to a byte.
+  size_needed = if @via.is_empty() { from } else { from + 1 }
+  if size_needed > view.end() { return :absent }
+  if size_needed <= view.min_size() { return :found(from) }
+
+  // A bound has left no room for the bytes, and the data may turn out to end before the offset.
+  :needs(Range { at: size_needed - 1, size: 1 })
 }
 
 // The claims are written in terms of these definitions.

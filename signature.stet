@@ -28,6 +28,7 @@ pub data Evidence {
   alternative: Size,
 
   // Where each of that alternative's tests found its bytes, counting from the start of the data.
+  // A test for absence gives 0 bytes, where its window begins.
   ranges: List<Range>,
 }
 

@@ -5,7 +5,8 @@ import ./sample { Sample }
 // The bytes from offset `at` up to, but not including, `at + size`.
 pub data Range { at: Size, size: Size }
 
-// The result of looking for something in a view. Only the last two can change as more is learned.
+// The result of looking in a view for some bytes, a pointer's target or the place at which a test
+// passes. Only the last two cases can change as more is learned.
 pub type Outcome = found(Size) | absent | needs(Range) | needs_size
 
 // What to ask the caller for.
@@ -35,6 +36,14 @@ pub fn View.size(self) -> Size? {
   match self {
     :whole(bytes) => bytes.size
     :partial(sample) => sample.size()
+  }
+}
+
+// Returns how many bytes the data is sure to have.
+pub fn View.min_size(self) -> Size {
+  match self {
+    :whole(bytes) => bytes.size
+    :partial(sample) => sample.size() else sample.extent()
   }
 }
 

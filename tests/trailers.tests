@@ -14,7 +14,7 @@ pub fn places(best: Match?) -> List<(Size, Size)>? {
 
 pub fn needs(size: Size, at: Size) -> Verdict { :needs(Range { at, size }, none) }
 
-fn of_size(size: Size) -> Sample {
+pub fn of_size(size: Size) -> Sample {
   var seen = Sample()
   seen.set_size(size)
   seen
