@@ -19,7 +19,7 @@ fn target(pointer: Pointer, at: Int, file: [u8]) -> Int? {
   }
 
   offset = number * pointer.scale + pointer.add + if pointer.is_relative { at } else { 0 }
-  if 0 <= offset <= file.size { Int(offset) } else { none }
+  if 0 <= offset < file.size { Int(offset) } else { none }
 }
 
 fn find_match(plain: PlainTest, previous: Range?, file: [u8]) -> Range? {
@@ -30,6 +30,7 @@ fn find_match(plain: PlainTest, previous: Range?, file: [u8]) -> Range? {
   }
 
   for pointer in plain.via { from = try target(pointer, from, file) }
+  if from > file.size { return none }
   var matches = List<Range>()
   for at in from..=from + plain.window - plain.bytes.size {
     var is_match = true
@@ -39,6 +40,10 @@ fn find_match(plain: PlainTest, previous: Range?, file: [u8]) -> Range? {
     }
 
     if is_match { matches.push(Range { at, size: plain.bytes.size }) }
+  }
+
+  if plain.is_for_absence {
+    return if matches.is_empty() { Range { at: max(from, 0), size: 0 } } else { none }
   }
 
   if plain.origin == :end and plain.via.is_empty() { matches.last() } else { matches.first() }
@@ -101,7 +106,7 @@ fn model(types: [PlainType], file: [u8], extension: Int) -> Match? {
 // Runs a check on many tables and files, with a file name's extension for each.
 pub fn in_many_worlds<E>(seed: u32, check: fn([PlainType], [u8], Int, edit Rng) fails E) fails E {
   var rng = random.new(seed)
-  for _ in 0..20 {
+  for _ in 0..40 {
     types = random_table(edit rng)
     file = random_file(edit rng)
     extension = rng.below(4)
@@ -212,7 +217,7 @@ test "reading only what's asked for gets the model's answer" (seed: u32) {
 // The tests above would prove little if nearly every world came out the same way.
 test "the random worlds have misses, subtypes and ties" {
   var answers = List<Match?>()
-  for seed in 0..25 {
+  for seed in 0..12 {
     in_many_worlds(u32(seed), (types, file, extension, edit _) => {
       answers.push(model(types, file, extension))
     })
@@ -225,16 +230,19 @@ test "the random worlds have misses, subtypes and ties" {
   }
 }
 
-test "the random worlds are often won by tests from the end and from the previous test" {
-  var origins = List<Origin>()
-  for seed in 0..100 {
+test "the random worlds are often won by each kind of test" {
+  var winners = List<PlainTest>()
+  for seed in 0..50 {
     in_many_worlds(u32(seed), (types, file, extension, edit _) => {
       for step in model(types, file, extension)?.evidence else [] {
         index = step.name.to_int() else panic("a type's name is its position")
-        origins.extend(types[index].any_of[step.alternative].map(plain => plain.origin))
+        winners.extend(types[index].any_of[step.alternative])
       }
     })
   }
 
-  for origin in Origin.all { expect origins.count(other => other == origin) >= 15 }
+  for origin in Origin.all {
+    expect winners.count(plain => plain.origin == origin and not plain.is_for_absence) >= 15
+    expect winners.count(plain => plain.origin == origin and plain.is_for_absence) >= 15
+  }
 }

@@ -49,6 +49,21 @@ fn test_standing(plain: PlainTest, previous: Int?, seen: Sample) -> Standing {
     from = Int(offset)
   }
 
+  search = search_standing(plain, from, seen)
+  if not plain.is_for_absence or not search.wanted.is_empty() { return search }
+  if search.has_passed { return Standing {} }
+
+  // The offset is outside the data unless there's a byte here.
+  last = if plain.via.is_empty() { from - 1 } else { from }
+  if last >= seen.end { return Standing {} }
+  if last < seen.extent() or seen.size() is not none {
+    Standing { has_passed: true, at: max(from, 0) }
+  } else {
+    Standing { wanted: [Range { at: last, size: 1 }] }
+  }
+}
+
+fn search_standing(plain: PlainTest, from: Int, seen: Sample) -> Standing {
   to = min(from + plain.window, seen.end)
   is_backward = plain.origin == :end and plain.via.is_empty()
   var starts = numbers(from, plain.window).filter(start => 0 <= start <= to - plain.bytes.size)

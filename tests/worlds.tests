@@ -14,6 +14,7 @@ pub data PlainTest {
   at: Int,
   window: Size,
   via: List<Pointer>,
+  is_for_absence: Bool = false,
 }
 
 // A type's name is its position in the table. Its only hint is "*." and its extension.
@@ -38,7 +39,7 @@ pub fn random_table(edit rng: Rng) -> List<PlainType> {
 
   // Half the tables only count from the start.
   origins = Origin.all[..if rng.chance(0.5) { 1 } else { Origin.all.size }]
-  List.filled_by(order.size, index => {
+  var types = List.filled_by(order.size, index => {
     elders = order[..order.find(index) else panic("the order has every index")]
     PlainType {
       parent: if rng.chance(0.7) { rng.choice(elders) } else { none },
@@ -47,6 +48,17 @@ pub fn random_table(edit rng: Rng) -> List<PlainType> {
       any_of: List.filled_by(rng.between(1, 2), _ => random_alternative(edit rng, origins)),
     }
   })
+
+  if rng.chance(0.5) { turn_some_to_absence(edit types, edit rng) }
+  types
+}
+
+fn turn_some_to_absence(edit types: List<PlainType>, edit rng: Rng) {
+  for edit plain in types {
+    for edit tests in plain.any_of {
+      for edit one in tests { one.is_for_absence = rng.chance(0.5) }
+    }
+  }
 }
 
 fn random_alternative(edit rng: Rng, origins: [Origin]) -> List<PlainTest> {
@@ -56,10 +68,11 @@ fn random_alternative(edit rng: Rng, origins: [Origin]) -> List<PlainTest> {
 }
 
 fn random_test(edit rng: Rng, origins: [Origin]) -> PlainTest {
-  // Tests that may be chained are mostly short, or hardly any chain would pass.
+  // Tests that may be chained often are, and are mostly short, or hardly any chain would pass.
   size = if origins.size > 1 and rng.chance(0.7) { 1 } else { rng.between(1, 3) }
   is_masked = rng.chance(0.4)
-  origin = origins[rng.below(origins.size)]
+  is_chained = origins.has(:previous) and rng.chance(0.3)
+  origin: Origin = if is_chained { :previous } else { origins[rng.below(origins.size)] }
   PlainTest {
     bytes: random_bytes(edit rng, size),
     mask: List.filled_by(size, _ => u8(if is_masked { rng.below(4) } else { 255 })),
@@ -94,9 +107,11 @@ pub fn signatures_of(types: [PlainType]) -> List<Signature> {
 
 fn build_test(plain: PlainTest) -> Test {
   mask: List<u8> = if plain.mask.all(bits => bits == 255) { [] } else { plain.mask }
-  match plain.origin {
+  built = match plain.origin {
     :start => Test(plain.bytes, plain.at, mask, plain.window, plain.via)
     :end => Test.from_end(plain.bytes, plain.at, mask, plain.window, plain.via)
     :previous => Test.from_previous(plain.bytes, plain.at, mask, plain.window, plain.via)
   }
+
+  if plain.is_for_absence { built.absent() } else { built }
 }
