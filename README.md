@@ -81,6 +81,16 @@ Among the types that match:
 
 A match's `evidence` says, for the type and each ancestor, which alternative passed and where.
 
+### Plain text
+The demo calls a file text if there's no zero byte in its first 1,024, and no other type matches:
+
+```stet
+Signature { name: "text/plain", any_of: [[Test("\0", window: 1024).absent()]], priority: -2 },
+```
+
+That's only a rule of thumb. It misses UTF-16, where each ASCII character has a zero byte, and it
+takes in binary data that happens to have no zero there.
+
 ### Looking in a ZIP's directory
 A ZIP's last record says where its directory is. This finds the record, follows the number at 16 in
 it, and searches from there to the end. For a docx of 30 MB, it reads 4 bytes and the last 64 KB.

@@ -33,6 +33,9 @@ pub fn sniffer() -> Sniffer {
       priority: -1,
     },
 
+    // This is only a rule of thumb, so it comes below every other type.
+    Signature { name: "text/plain", any_of: [[Test("\0", window: 1024).absent()]], priority: -2 },
+
     // Subtypes.
     Signature { name: zip, any_of: [[Test("PK\x03\x04")], [Test("PK\x05\x06")]] },
     Signature {

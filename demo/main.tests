@@ -11,13 +11,26 @@ fn type_of(bytes: [u8], name: Str = "data") -> Text? {
 fn zeros(count: Size) -> List<u8> { List.filled(count, u8(0)) }
 
 test "files are identified by what they hold" {
-  expect type_of("") is none
+  expect type_of("") == "text/plain"
   expect type_of("\x89PNG\r\n\x1a\n", "photo.doc") == "image/png"
   expect type_of("\n%PDF-2.0") == "application/pdf"
-  expect type_of("Notes on what follows %PDF- in a header") is none
+  expect type_of("Notes on what follows %PDF- in a header") == "text/plain"
   expect type_of("<!doctype html>\n<Html>") == "text/html"
   expect type_of(concat(["PK\x03\x04", zeros(26), "%PDF-1.7"])) == "application/zip"
   expect type_of(concat([zeros(0x8001), "CD001"])) == "application/x-iso9660-image"
+}
+
+test "a file with no zero byte in its first 1,024 is text, unless it has another type" {
+  expect type_of("hello\n", "a.png") == "text/plain"
+  expect type_of("<html>hello") == "text/html"
+  expect type_of("GIF89a") == "image/gif"
+  expect type_of("hello\0") is none
+  expect type_of("\0".pad_start(1024)) is none
+  expect type_of("\0".pad_start(1025)) == "text/plain"
+}
+
+test "plain text doesn't tie with the next lowest types" {
+  expect formats.sniffer().identify(each("<html>", "%PDF-1.4"))?.chosen_by == :contents
 }
 
 test "a pointer is followed, unless the file was cut short" {
