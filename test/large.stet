@@ -108,6 +108,25 @@ fn large_data_from_the_end() {
   })
 }
 
+fn large_absence() {
+  data = List.filled(data_size, u8('t'))
+  forward = Test("\0", window: 1 << 56).absent()
+  backward = Test.from_end("\0", at: 1 << 56, window: 1 << 56).absent()
+  sniffer = Sniffer([Signature { name: "text", any_of: [[forward, backward]] }])
+  timed("no zero in 64 MB, in both directions", () => sniffer.identify(data) is not none)
+  timed("a zero after 64 MB", () => sniffer.identify(concat([data, "\0"])) is none)
+
+  timed("no zero in 64 MB, read as it's asked for", () => {
+    var seen = Sample()
+    while sniffer.sniff(seen) is :needs(range, _) {
+      chunk = data[range.at..].first_items(range.size)
+      if chunk.is_empty() { seen.end_at(range.at) } else { seen.add(range.at, chunk) }
+    }
+
+    is_found_first(sniffer, seen)
+  })
+}
+
 fn large_tables() {
   wide = Sniffer(List.filled_by(10_000, n => Signature { name: "{n}", any_of: [[Test("{n};")]] }))
   timed("1,000 files against 10,000 signatures", () => {
@@ -128,5 +147,6 @@ fn large_tables() {
 fn main() {
   large_data()
   large_data_from_the_end()
+  large_absence()
   large_tables()
 }
