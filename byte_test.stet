@@ -127,8 +127,7 @@ internal fn Test.check(self, view: View, previous: Outcome = :absent) -> Outcome
     at = target
   }
 
-  outcome = @search(view, at)
-  if @is_for_absence { @check_absence(view, max(at, 0), outcome) } else { outcome }
+  if @is_for_absence { @check_absence(view, at) } else { @search(view, at) }
 }
 
 // The window is cut to the data. One that only just holds the bytes is then too small, and fails.
@@ -146,12 +145,16 @@ fn Test.search(self, view: View, at: Int) -> Outcome {
   }
 }
 
-// Turns the outcome of searching the window at `from` into that of a test for absence.
-fn Test.check_absence(self, view: View, from: Size, search: Outcome) -> Outcome {
+// As for any test, the outcome is `:found` if it passes, and `:absent` if it fails.
+fn Test.check_absence(self, view: View, at: Int) -> Outcome {
+  require at <= max_size
+
+  search = @search(view, at)
   if search is :found(_) { return :absent }
   if search is :needs(_) | :needs_size { return search }
 
   // A window may begin where the data ends, but a pointer has to lead to a byte.
+  from = max(at, 0)
   size_needed = if @via.is_empty() { from } else { from + 1 }
   if size_needed > view.end() { return :absent }
   if size_needed <= view.min_size() { return :found(from) }
