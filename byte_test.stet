@@ -148,6 +148,8 @@ fn Test.search(self, view: View, at: Int) -> Outcome {
 // As for any test, the outcome is `:found` if it passes, and `:absent` if it fails.
 fn Test.check_absence(self, view: View, at: Int) -> Outcome {
   require at <= max_size
+  proved require at >= 0 or @via.is_empty()
+  claim result.gives(@absence(view, at), view)
 
   search = @search(view, at)
   if search is :found(_) { return :absent }
@@ -182,6 +184,7 @@ spec fn Test.is_made_from(
     and @offset == offset
     and @via == via
     and @window == (window else bytes.size)
+    and not @is_for_absence
 }
 
 // Where the test passes, which is what the claims say that `check` returns.
@@ -206,7 +209,19 @@ spec fn Test.origin(self, view: View, previous: Answer) -> Answer {
 spec fn Test.answer_at(self, view: View, at: Int) -> Answer {
   if at < 0 and @via.size > 0 { return :nowhere }
   :at(from) = destination(view, at, @via) else return destination(view, at, @via)
-  @place(view, from)
+  if @is_for_absence { @absence(view, from) } else { @place(view, from) }
+}
+
+// A test for absence passes where its window begins, once the bytes are nowhere in the window and
+// the data is known to go that far. That takes the byte before it, or the one a pointer leads to.
+spec fn Test.absence(self, view: View, at: Int) -> Answer {
+  last = if @via.size == 0 { at - 1 } else { at }
+  match @place(view, at) {
+    :at(_) => :nowhere
+    :nowhere if last >= view.end() => :nowhere
+    :nowhere => if view.goes_past(last) { :at(max(at, 0)) } else { :open(last, 1) }
+    :open(_, _) | :unsized => @place(view, at)
+  }
 }
 
 spec fn Test.place(self, view: View, at: Int) -> Answer {
@@ -218,8 +233,10 @@ spec fn Test.place(self, view: View, at: Int) -> Answer {
   }
 }
 
-// How many bytes the test was made from, which is what the claims say that its evidence covers.
-internal spec fn Test.byte_count(self) -> Int { @pattern.bytes.size }
+// How many bytes the test has to find, which is what the claims say that its evidence covers.
+internal spec fn Test.byte_count(self) -> Int {
+  if @is_for_absence { 0 } else { @pattern.bytes.size }
+}
 
 // Whether the test was made by `from_previous`, by which the claims say what a table may begin
 // with.

@@ -41,6 +41,8 @@ pub fn View.size(self) -> Size? {
 
 // Returns how many bytes the data is sure to have.
 pub fn View.min_size(self) -> Size {
+  claim every at: Int { @goes_past(at) == (at < result) }
+
   match self {
     :whole(bytes) => bytes.size
     :partial(sample) => sample.size() else sample.extent()
@@ -132,6 +134,11 @@ pub spec fn View.known_size(self) -> Int? {
     :whole(bytes) => bytes.size
     :partial(sample) => sample.known_size()
   }
+}
+
+// Whether the data's size is sure to be more than an offset.
+pub spec fn View.goes_past(self, at: Int) -> Bool {
+  at < (@known_size() else 0) or any later in at..@end() { @byte(later) is not none }
 }
 
 pub spec fn View.has_all(self, from: Int, to: Int) -> Bool {
