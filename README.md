@@ -160,7 +160,10 @@ For every table and all data:
 - A test from the end is measured from the exact size, and is undecided until that's known. A test
   from the previous one is measured from the match that that one takes, and asks for nothing until
   then. Their windows are cut at offset 0.
-- A sample knows its size in just the four cases above, and a known size never changes. A sample
+- A test for absence never passes, even on a sample, if the file has those bytes in its window. On
+  complete data it passes whenever they aren't there, unless its offset, a pointer or the test that
+  it counts from fails it. While the plain test is undecided, it asks for the same thing.
+ the four cases above, and a known size never changes. A sample
   that's only told the truth about a file refuses nothing, and any size that it knows is the file's.
 - A name only chooses among the types that tie, by the third rule above, and `chosen_by` says what
   settled it. The others are named in the order in which you listed them.
@@ -168,7 +171,8 @@ For every table and all data:
   an offset outside the data fails that test.
 - A range that's asked for starts at a byte that's missing, and stops by the known end. It's the
   lowest that's wanted by a type that isn't yet outranked, or by such a type's ancestor, and the
-  largest at that offset. Its size is the rest of a pointer, or for a search is as in NOTES.md.
+  largest at that offset. Its size is the rest of a pointer, or for a search or a test for absence
+  is as in NOTES.md.
 - The size is asked for only if it isn't known, one of those types waits for it, and none of them
   wants a range.
 - Nothing is asked for once every open type is outranked, and complete data always gets a final
@@ -195,7 +199,7 @@ out. No rule rests on a check at run time.
   chain of a million tests, and checks the answers. It prints the times but sets no limit on them,
   so it only notices a slowdown that's drastic. The same goes for the tests that give a million
   blocks out of order.
-- The ZIP signature above, the demo's loop and some of its formats.
+- The text and ZIP signatures above, the demo's loop and some of its formats.
 
 The tests also compare verdicts, requests and hints with plain models, on random tables of up to 40
 types and with bytes arriving in any order.

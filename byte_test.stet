@@ -1,6 +1,6 @@
 // One test of a signature: some bytes, where to look for them, and whether they should be there.
 
-import ./pattern { Pattern, backward_search_lasts, search_lasts }
+import ./pattern { Pattern, backward_search_lasts, file_decides, search_lasts }
 import ./pointer { Pointer, destination, destination_lasts, follow_all }
 import ./sample { max_size }
 import ./view { Answer, Outcome, Range, View }
@@ -241,6 +241,59 @@ internal spec fn Test.byte_count(self) -> Int {
 // Whether the test was made by `from_previous`, by which the claims say what a table may begin
 // with.
 internal spec fn Test.is_chained(self) -> Bool { @offset is :from_previous(_) }
+
+// Where the window begins in a whole file, before any cut, if there's a way to get there.
+spec fn Test.window_start(self, file: [u8], previous: Answer) -> Int? {
+  :at(at) = @origin(:whole(file), previous) else return none
+  if at < 0 and @via.size > 0 { return none }
+  if destination(:whole(file), at, @via) is :at(from) { from } else { none }
+}
+
+spec fn Test.is_in_window(self, file: [u8], from: Int) -> Bool {
+  any start in from..=from + @window - @pattern.bytes.size { @pattern.occurs(file, start) }
+}
+
+// On a whole file, a test for absence passes just if its window begins by the end and lacks the
+// bytes. The previous test is settled, as every test is on a whole file.
+pub proof fn absence_is_exact(byte_test: Test, file: [u8], previous: Answer) {
+  require byte_test.is_for_absence, previous.is_settled()
+  claim if byte_test.window_start(file, previous) is some(from)
+      and from <= file.size
+      and not byte_test.is_in_window(file, from) {
+    byte_test.answer(:whole(file), previous) == :at(max(from, 0))
+  } else {
+    byte_test.answer(:whole(file), previous) == :nowhere
+  }
+
+  if byte_test.window_start(file, previous) is some(from) {
+    file_decides(byte_test.pattern, file, max(from, 0), min(from + byte_test.window, file.size))
+  }
+}
+
+// However little of a file has been seen, a test for absence never passes if the file has those
+// bytes in its window. The previous test's answers are `before` and `after`.
+pub proof fn absence_is_never_wrong(
+  byte_test: Test,
+  seen: View,
+  file: [u8],
+  before: Answer,
+  after: Answer,
+) {
+  require byte_test.is_for_absence, after.is_settled()
+  require View.whole(file).extends(seen), not before.is_settled() or after == before
+  claim if byte_test.answer(seen, before) is :at(_) {
+    byte_test.window_start(file, after) is some(from) and not byte_test.is_in_window(file, from)
+  }
+
+  answer_lasts(byte_test, seen, :whole(file), before, after)
+  absence_is_exact(byte_test, file, after)
+}
+
+// While the plain test is undecided, the test for absence asks for the same thing.
+pub proof fn absence_asks_alike(plain: Test, view: View, previous: Answer) {
+  claim plain.answer(view, previous).is_settled()
+    or plain.absent().answer(view, previous) == plain.answer(view, previous)
+}
 
 // Once a test has passed or failed, more bytes and the size leave it as it is, if the same goes for
 // the previous test, whose answers are `before` and `after`.

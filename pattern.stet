@@ -223,7 +223,7 @@ spec fn Pattern.is_ruled_out(self, view: View, start: Int) -> Bool {
   }
 }
 
-spec fn Pattern.occurs(self, run: [u8], start: Int) -> Bool {
+pub spec fn Pattern.occurs(self, run: [u8], start: Int) -> Bool {
   0 <= start <= run.size - @bytes.size
     and every index in 0..@bytes.size { @fits(index, run[start + index]) }
 }
@@ -261,6 +261,22 @@ pub proof fn backward_search_lasts(
   spec before = pattern.last_place(earlier, from, to)
 
   claim before is :open(_, _) or pattern.last_place(later, from, to) == before
+}
+
+// In either direction, a search of a whole file finds a place just if the bytes are in its window.
+pub proof fn file_decides(pattern: Pattern, file: [u8], from: Int, to: Int) {
+  require 0 <= from, to <= file.size
+
+  spec first = pattern.first_place(:whole(file), from, to)
+  spec last = pattern.last_place(:whole(file), from, to)
+
+  claim if any start in from..=to - pattern.bytes.size { pattern.occurs(file, start) } {
+    first is :at(_) and last is :at(_)
+  } else {
+    first == :nowhere and last == :nowhere
+  }
+
+  run_decides(pattern, :whole(file), 0, file)
 }
 
 proof fn place_lasts(pattern: Pattern, earlier: View, later: View, start: Int) {

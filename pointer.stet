@@ -69,6 +69,7 @@ pub spec fn destination(view: View, start: Int, pointers: [Pointer]) -> Answer {
   decreases pointers.size
   claim if result is :at(at) { at == start or 0 <= at < view.end() }
   claim result != :unsized
+  claim if view is :whole(_) and start >= 0 { result.is_settled() }
 
   first = pointers.first() else return :at(start)
   :at(next) = first.target(view, start) else return first.target(view, start)
