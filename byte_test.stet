@@ -286,6 +286,8 @@ pub proof fn absence_is_never_wrong(
   }
 
   answer_lasts(byte_test, seen, :whole(file), before, after)
+
+  // So the test passes on the whole file too, where that means that the bytes aren't there.
   absence_is_exact(byte_test, file, after)
 }
 
