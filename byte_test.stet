@@ -130,8 +130,9 @@ internal fn Test.check(self, view: View, previous: Outcome = :absent) -> Outcome
   if @is_for_absence { @check_absence(view, at) } else { @search(view, at) }
 }
 
-// The window is cut to the data. One that only just holds the bytes is then too small, and fails.
-fn Test.search(self, view: View, at: Int) -> Outcome {
+// The window is cut to the data. One that only just holds the bytes is then too small for them.
+// It's inlined because a call here costs a large table of plain tests about 4%.
+inline fn Test.search(self, view: View, at: Int) -> Outcome {
   require at <= max_size
   claim result.gives(@place(view, at), view)
 
