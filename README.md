@@ -148,46 +148,59 @@ size times the pattern's, and each gap in the sample can cost it the square of t
 Adding bytes in a random order slows down once there are tens of thousands of gaps.
 
 ## What's proved
-For every table and all data:
-- A final verdict for a given name, with its evidence and its ties, never changes, whatever the
-  sample is told. It's also what `identify` returns for any whole file that fits the sample.
+These hold for every table and all data.
+
+Verdicts:
+- For a given file name, a final verdict never changes, whatever the sample is told. Nor do its
+  evidence and its ties. It's what `identify` returns for any whole file that fits the sample.
 - A type is reported only if its signature and each of its ancestors' match the bytes seen. Its
   evidence gives the first alternative that has passed, and the place and the size of each test's
   match.
-- If any type has matched, one is reported, and no other such type is a subtype of it or outranks
-  it. A search only counts as passed once no earlier place in its window could match, or no later
-  one if it's from the end and has no pointers.
+- If any type has matched, one is reported. No type that has matched is a subtype of that one, or
+  outranks it.
+- A file's name only chooses among the types that tie, by the longest hint that matches, and
+  `chosen_by` says what settled it. The others are named in the order in which you listed them.
+
+Tests:
+- A search takes the first match in its window, and only passes once no earlier place could match.
+  One from the end with no pointers takes the last, and waits for the later places instead.
 - A test from the end is measured from the exact size, and is undecided until that's known. A test
-  from the previous one is measured from the match that that one takes, and asks for nothing until
-  then. Their windows are cut at offset 0.
-- A test for absence never passes, even on a sample, if the file has those bytes in its window. On
-  complete data it passes whenever they aren't there, unless its offset, a pointer or the test that
-  it counts from fails it. While the plain test is undecided, it asks for the same thing.
- the four cases above, and a known size never changes. A sample
-  that's only told the truth about a file refuses nothing, and any size that it knows is the file's.
-- A name only chooses among the types that tie, by the third rule above, and `chosen_by` says what
-  settled it. The others are named in the order in which you listed them.
-- A pointer is read in the size and byte order that its format names, its arithmetic is exact, and
-  an offset outside the data fails that test.
-- A range that's asked for starts at a byte that's missing, and stops by the known end. It's the
-  lowest that's wanted by a type that isn't yet outranked, or by such a type's ancestor, and the
-  largest at that offset. Its size is the rest of a pointer, or for a search or a test for absence
-  is as in NOTES.md.
-- The size is asked for only if it isn't known, one of those types waits for it, and none of them
-  wants a range.
-- Nothing is asked for once every open type is outranked, and complete data always gets a final
-  verdict. If you give what's asked for from a file that doesn't change, even a byte at a time, you
-  reach a final verdict, and it's the whole file's. That holds whether you state the size or read on
-  to the end.
+  from the previous one is measured from that one's match, and asks for nothing until it's found.
+  If they have no pointers, their windows are cut at offset 0.
+- A pointer is read in the size and byte order that its format names, and its arithmetic is exact.
+  If it lies or leads outside the data, its test fails.
+- A test for absence never passes, even on a sample, if the file has those bytes wholly inside its
+  window. On complete data it passes whenever they aren't there, unless its offset is beyond the
+  end, or a pointer or the test that it counts from fails. While the plain test is undecided, it
+  asks for the same thing.
+
+Requests:
+- A range or the size is asked for only if a type that could still win or tie is waiting for it,
+  for its own signature or an ancestor's.
+- A range starts at a missing byte, and stops by the known end. It's the lowest that's wanted, and
+  the largest at that offset. It covers the rest of a pointer, or else as much as NOTES.md says.
+- The size is asked for only if it isn't known, and no range is wanted.
+- Complete data always gets a final verdict. If you give what's asked for from a file that doesn't
+  change, even a byte at a time, and call `end_at` when a read returns nothing, you reach the whole
+  file's verdict. When the size is asked for, you may state it, or read on to the end from the
+  furthest byte seen.
+
+Samples and tables:
 - A sample holds exactly the bytes that it was given. It refuses just what contradicts them, its
   bound or its size. A refusal changes nothing, and names the offset that's at fault, or the two
   numbers that disagree.
+- A sample knows its size in just the four cases under "Partial data", and a known size never
+  changes.
+- A sample that's only told the truth about a file refuses nothing, and any size that it knows is
+  the file's. A `push` or a `finish` is only true if it follows the furthest byte seen, even one
+  given by `add`.
 - A table or a test is refused just when it has one of the faults that are listed here or in
   NOTES.md.
 - `Sniffer(…)`, `sniff` and `identify` always end, and never panic.
 
 The proofs assume the claims of Stet's standard library and of `glob`, and that memory doesn't run
-out. No rule rests on a check at run time.
+out. No rule rests on a check at run time. They don't say that a verdict comes quickly, or after
+only a few requests.
 
 ## What's only tested
 - Whether a hint matches a name, which is left to `glob`. It's proved only that `glob` is given the
