@@ -57,3 +57,63 @@ These aren't named anywhere, but are just what the demo's table asks for:
 - The demo, on ZIPs made by Python: nested, doubled, with the longest comment and with 200,001
   members. Also on a tar, a link, an empty file, UTF-16, devices, a pointer far past the end, and
   names that aren't UTF-8. It refuses a folder, a missing file and a pipe, each with a message.
+
+## 2027-01-07, at e67464b
+The code is the same as in the review above, so its bug and its questions stand. I looked where it
+didn't, and found one more bug, which is about the order of requests. I saw no wrong verdict from
+the package, and no panic.
+
+### Bug: a test for absence makes requests go backward, with no pointers
+**Input.** The table's only test is `Test("x", at: 9).absent()`, and the file is "123456789". Start
+with a new sample, give what's asked for, and call `end_at` when a read returns nothing.
+
+**Right answer.** No request below offset 9, once 9 has been asked for. README.md says that
+"requests only move forward if all the tests count from the start and have no pointers". Its test in
+tests/requests.tests says what that's for: "a caller that can't seek back can skip what isn't asked
+for".
+
+**What it did.** It asked for 1 byte at 9, and after `end_at(9)`, for 1 byte at 8. A caller that
+skipped to 9 can't give that, so it gets no final verdict unless it can state the size. Nor can it
+guess: "hello" gets the same two requests, but has no type, while "123456789" matches.
+
+It can happen on any file that ends by such a test's offset. With `[Test("GIF89a"), Test("ustar",
+at: 257).absent()]`, a file of 43 bytes is asked for 6 bytes at 0, 5 at 257, and then 1 at 256. Of
+200,000 random tables from the start with no pointers, 9,723 went backward when 30% of their tests
+were for absence. Of 200,000 with no such test, none did. NOTES.md allows this request, under "Tests
+for absence", so the two pages disagree.
+
+### For the owner to decide
+README.md names each of these gaps. I tried them, and they could hurt a user.
+1. **A ZIP of over 4 GB can get the wrong type, or fill memory.** These are valid archives from
+   Python's zipfile, with their members stored, given to the demo:
+
+   | Members | Answer | Time | Memory |
+   |-|-|-|-|
+   | 3.9 GB of zeros, then a.docx | ZIP | 1 ms | 14 MB |
+   | 4 GB of zeros, then a.docx | **docx** | 1 ms | 14 MB |
+   | 6 GB of zeros | ZIP | 12 s | 3.1 GB |
+   | 8 GB of zeros | ZIP | 31 s | 6.3 GB |
+
+   The other way round, a tiny archive that lists word/document.xml is only a ZIP if `zip -fz` made
+   it.
+2. **A long pattern can be slow even on a new sample that's read just as asked.** The pattern is
+   64 KB of zeros with a 1 in the middle, and the window is a file of 4 MB of zeros. It took 44 s,
+   where `identify` took under 1 ms. A pattern of 16 KB took 2 s. README.md puts this cost on "each
+   gap in the sample", and a reader may not count the unread rest of the file as one.
+3. **Adding blocks in a random order takes time in the square of their number.** With blocks of 512
+   bytes, 32 MB took 0.6 s, 128 MB took 5 s, and 512 MB took 98 s.
+
+This isn't named anywhere: if a file changes while the demo reads it, the message doesn't say which
+file it was, as in "there's a byte at offset N, so the size can't be N".
+
+### What else I tried
+- Searches in both directions through 32 MB of repeating bytes, for near misses of 2 bytes to 1 MB.
+  The two agreed on whether there was a match, and the slowest took 0.3 s.
+- One sniffer used by 2,000 tasks, each with its own sample and a copy of it.
+- A line of 20,000 subtypes, which took 6 s to build, and a cycle of 200,000, refused in 0.1 s.
+- Hints with 500 wildcards on a name of 1 MB, which took 18 ms.
+- 20 subtypes that each count from a masked search of 64 MB, which took 7 s through a sample.
+- The demo, 20,000 times each on a file that was being replaced, rewritten and appended to. One that
+  was replaced by a rename always had the old type or the new.
+- The demo, on real objects, a jar, four kinds of tar, and streamed, split, padded and encrypted
+  ZIPs.
