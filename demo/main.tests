@@ -1,5 +1,5 @@
 import system { FakeDisk }
-import ../tests/zip_files { zip_of }
+import ../tests/archives { identify_sparse, large_zip_of, zip_of }
 
 with Fs, Disk, FileInfo, FileControl = FakeDisk.new()
 
@@ -64,6 +64,28 @@ test "a ZIP that only stores a docx, or has a longer path, is just a ZIP" {
   member = each("r.docx", "r/word/document.xml", "word/document.xml.bak")
   expect type_of(zip_of([(member, stored)])) == "application/zip"
   expect type_of(zip_of([])) == "application/zip"
+}
+
+fn ordinary_docx() -> List<u8> { zip_of([("word/document.xml", zeros(9))]) }
+
+test "a last record with an offset of 0xFFFFFFFF leaves it to ZIP64's records" {
+  expect type_of(zip_of([("word/document.xml", zeros(9))], ending: :zip64)) == docx
+  expect type_of(zip_of([("word/document.xml", zeros(9))], ending: :records_missing))
+    == "application/zip"
+  expect type_of(zip_of([("a.docx", ordinary_docx())], ending: :zip64)) == "application/zip"
+}
+
+fn type_after_zeros(count: Size, members: [(Text, List<u8>)]) -> Text? {
+  identify_sparse(formats.sniffer(), large_zip_of(count, members))?.name
+}
+
+test "a ZIP of over 4 GB goes by its own directory" {
+  expect type_after_zeros(4 << 30, [("a.docx", ordinary_docx())]) == "application/zip"
+  expect type_after_zeros(4 << 30, [("word/document.xml", zeros(9))]) == docx
+}
+
+test "a ZIP of 6 GB takes little reading" {
+  expect type_after_zeros(6 << 30, []) == "application/zip"
 }
 
 test "a ZIP that lists the members of two kinds goes by its name" {

@@ -1,23 +1,7 @@
 // Reads a ZIP's directory with the signature that README.md shows.
 
 import sniff { Pointer, Range, Sample, Signature, Sniffer, Test }
-
-// Makes a ZIP whose members are stored uncompressed. Their dates and checksums are left at 0.
-pub fn zip_of(members: [(Text, List<u8>)], comment_size: u16 = 0) -> List<u8> {
-  var archive = List<u8>(), directory = List<u8>()
-  for (name, contents) in members {
-    size = u32(contents.size).le_bytes()
-    details = concat([[0; 14], size, size, u16(name.size).le_bytes(), [0; 2]])
-    offset = u32(archive.size).le_bytes()
-    directory.extend(concat(["PK\x01\x02", [0; 2], details, [0; 10], offset, name]))
-    archive.extend(concat(["PK\x03\x04", details, name, contents]))
-  }
-
-  count = u16(members.size).le_bytes()
-  place = concat([u32(directory.size).le_bytes(), u32(archive.size).le_bytes()])
-  comment = concat([comment_size.le_bytes(), List.filled(comment_size, u8('c'))])
-  concat([archive, directory, "PK\x05\x06", [0; 4], count, count, place, comment])
-}
+import ./archives { zip_of }
 
 fn zip_and_docx() -> Sniffer {
   Sniffer([
