@@ -1,5 +1,6 @@
+import random
 import system { FakeDisk }
-import ../tests/archives { identify_sparse, large_zip_of, zip_of }
+import ../tests/archives { identify_sparse, large_zip_of, random_zip, zip_of }
 
 with Fs, Disk, FileInfo, FileControl = FakeDisk.new()
 
@@ -86,6 +87,19 @@ test "a ZIP of over 4 GB goes by its own directory" {
 
 test "a ZIP of 6 GB takes little reading" {
   expect type_after_zeros(6 << 30, []) == "application/zip"
+}
+
+test "a ZIP of any size and form has just the types that its own directory lists" (seed: u32) {
+  kinds = Map<Text, Text>.of_pairs([
+    ("word/document.xml", docx),
+    ("xl/workbook.xml", xlsx),
+    ("META-INF/MANIFEST.MF", jar),
+  ])
+  var rng = random.new(seed)
+  (file, listed) = random_zip(kinds.keys(), edit rng)
+  best = identify_sparse(formats.sniffer(), file) else panic("a ZIP has no type")
+  expect [best.name] + best.tied_with
+    == if listed.is_empty() { ["application/zip"] } else { listed.map(member => kinds[member]) }
 }
 
 test "a ZIP that lists the members of two kinds goes by its name" {

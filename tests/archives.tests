@@ -1,5 +1,6 @@
 // Makes ZIP files whose members are stored uncompressed. Their dates and checksums are left at 0.
 
+import random { Rng }
 import sniff { Match, Sample, Sniffer }
 
 // Where an archive says that its directory is.
@@ -30,6 +31,28 @@ pub fn large_zip_of(
   tail = rest_of_zip(head.size + zeros, [entry], members, comment_size, ending)
   SparseFile { head, zeros, tail }
 }
+
+// Makes a ZIP of any size and form, and returns it with those of the names that a reader would find
+// in its directory. Its members are ZIPs too, and list all of the names.
+pub fn random_zip(names: [Text], edit rng: Rng) -> (SparseFile, List<Text>) {
+  listed = names.filter(_ => rng.chance(0.4))
+  decoy = zip_of(names.map(name => (name, List<u8>())), ending: random_ending(edit rng))
+  members = (listed + ["stored.zip"]).map(name => (name, decoy))
+
+  // The third kind puts the directory, or a member, right around the offset 0xFFFFFFFF.
+  zeros = match rng.below(3) {
+    0 => rng.below(100_000)
+    1 => rng.below(1 << 36)
+    else => too_large - rng.between(-100, 2000)
+  }
+
+  comment_size = u16(if rng.chance(0.8) { 0 } else { 65_535 - rng.below(100) })
+  ending = random_ending(edit rng)
+  file = large_zip_of(zeros, members, comment_size, ending)
+  (file, if ending == :records_missing { [] } else { listed })
+}
+
+fn random_ending(edit rng: Rng) -> Ending { Ending.all[rng.below(Ending.all.size)] }
 
 // Returns what follows the first `start` bytes of a ZIP, whose members so far have these entries.
 fn rest_of_zip(

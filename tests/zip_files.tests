@@ -1,7 +1,8 @@
 // Reads a ZIP's directory with the signature that README.md shows.
 
+import random
 import sniff { Pointer, Range, Sample, Signature, Sniffer, Test }
-import ./archives { zip_of }
+import ./archives { identify_sparse, random_zip, zip_of }
 
 fn zip_and_docx() -> Sniffer {
   Sniffer([
@@ -47,4 +48,11 @@ test "a docx of 30 MB is known by its header, its size and its last 64 KB" {
 test "a ZIP that only stores a docx isn't one" {
   expect zip_and_docx().identify(docx_of(9))?.name == "docx"
   expect zip_and_docx().identify(zip_of([("r.docx", docx_of(9))]))?.name == "zip"
+}
+
+test "a ZIP of any size and form is a docx just if its own directory says so" (seed: u32) {
+  var rng = random.new(seed)
+  (file, listed) = random_zip(["word/document.xml"], edit rng)
+  expect identify_sparse(zip_and_docx(), file)?.name
+    == if listed.is_empty() { "zip" } else { "docx" }
 }
