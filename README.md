@@ -93,23 +93,36 @@ takes in binary data that happens to have no zero there.
 
 ### Looking in a ZIP's directory
 A ZIP's last record says where its directory is. This finds the record, follows the number at 16 in
-it, and searches from there to the end. For a docx of 30 MB, it reads 4 bytes and the last 64 KB.
+it, and searches from there to the end. If that number is 0xFFFFFFFF, as in an archive of over 4 GB,
+it follows ZIP64's 64-bit offset instead, and if ZIP64's records are missing, the file is just a
+`zip`. For a docx of 30 MB, it reads 4 bytes and the last 64 KB.
 
 ```stet
-Signature { name: "zip", any_of: [[Test("PK\x03\x04")]] },
-Signature {
-  name: "docx",
-  parent: "zip",
-  any_of: [[
-    Test.from_end("PK\x05\x06", at: 65_557, window: 65_557),
-    Test.from_previous(
-      "word/document.xml",
-      at: 16,
-      window: 1 << 56,
-      via: [Pointer { format: :le32 }],
-    ),
-  ]],
-},
+last_record = Test.from_end("PK\x05\x06", at: 65_557, window: 65_557)
+zip64_mark = Test.from_previous("\xff\xff\xff\xff", at: 16)
+le32 = Pointer { format: :le32 }
+le64 = Pointer { format: :le64 }
+sniffer = Sniffer([
+  Signature { name: "zip", any_of: [[Test("PK\x03\x04")]] },
+  Signature {
+    name: "docx",
+    parent: "zip",
+    any_of: [
+      [
+        last_record,
+        zip64_mark.absent(),
+        Test.from_previous("word/document.xml", at: 0, window: 1 << 56, via: [le32]),
+      ],
+      [
+        last_record,
+        zip64_mark,
+        Test.from_previous("PK\x06\x07", at: -36),  // ZIP64's locator.
+        Test.from_previous("PK\x06\x06", at: 8, via: [le64]),  // Its end record.
+        Test.from_previous("word/document.xml", at: 48, window: 1 << 56, via: [le64]),
+      ],
+    ],
+  },
+])
 ```
 
 A ZIP that merely stores a docx stays a `zip`. But there's a good deal that this can't tell:
@@ -117,8 +130,8 @@ A ZIP that merely stores a docx stays a `zip`. But there's a good deal that this
   rules out longer paths, by matching the whole directory entry with a mask.
 - It doesn't look inside a member, so it can't tell a docx from a docm or from a forgery. It misses
   a docx whose main part has another name, as the demo misses a jar with no manifest.
-- It doesn't read ZIP64's 64-bit offsets, or allow for data that was put in front of the archive.
-  Then it searches from the wrong place or not at all, and may read far more.
+- It doesn't allow for data that was put in front of the archive. Then it searches from the wrong
+  place or not at all, and may read far more.
 - It trusts the last "PK\x05\x06". One in the archive's comment hides the real record, and a ZIP
   that's cut off soon after a stored docx is judged by that docx's record.
 

@@ -71,16 +71,32 @@ pub fn sniffer() -> Sniffer {
 
 // A subtype for each ZIP whose directory lists a member.
 fn zip_with(member: Str, name: Str, hint: Str) -> Signature {
-  // The last record has 22 bytes and a comment of up to 65,535. It says where the directory is.
-  last_record = Test.from_end("PK\x05\x06", at: 65_557, window: 65_557)
-
   // An entry has its name's size at 28, and its name at 46. Testing both rules out a longer path.
   entry = concat(["PK\x01\x02", [0; 24], u16(member.size).le_bytes(), [0; 16], member])
   mask = concat([[0xff; 4], [0; 24], [0xff; 2], [0; 16], List.filled(member.size, u8(0xff))])
-  directory = Pointer { format: :le32 }
-  listing = Test.from_previous(entry, at: 16, mask: mask, window: 1 << 56, via: [directory])
 
-  Signature { name, parent: zip, any_of: [[last_record, listing]], hints: [hint] }
+  // The last record has 22 bytes and a comment of up to 65,535. At 16 it has the directory's
+  // offset, or else a mark that leaves that to ZIP64.
+  last_record = Test.from_end("PK\x05\x06", at: 65_557, window: 65_557)
+  zip64_mark = Test.from_previous("\xff\xff\xff\xff", at: 16)
+  ordinary = [
+    last_record,
+    zip64_mark.absent(),
+    Test.from_previous(entry, at: 0, mask: mask, window: 1 << 56, via: [Pointer { format: :le32 }]),
+  ]
+
+  // ZIP64's locator is the 20 bytes before the last record. It leads to ZIP64's end record, which
+  // has the directory's offset at 48.
+  offset = Pointer { format: :le64 }
+  zip64 = [
+    last_record,
+    zip64_mark,
+    Test.from_previous("PK\x06\x07", at: -16 - 20),
+    Test.from_previous("PK\x06\x06", at: 8, via: [offset]),
+    Test.from_previous(entry, at: 48, mask: mask, window: 1 << 56, via: [offset]),
+  ]
+
+  Signature { name, parent: zip, any_of: [ordinary, zip64], hints: [hint] }
 }
 
 const ole_header: [u8] = "\xd0\xcf\x11\xe0\xa1\xb1\x1a\xe1"

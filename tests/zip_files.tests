@@ -5,6 +5,10 @@ import sniff { Pointer, Range, Sample, Signature, Sniffer, Test }
 import ./archives { identify_sparse, random_zip, zip_of }
 
 fn zip_and_docx() -> Sniffer {
+  last_record = Test.from_end("PK\x05\x06", at: 65_557, window: 65_557)
+  zip64_mark = Test.from_previous("\xff\xff\xff\xff", at: 16)
+  le32 = Pointer { format: :le32 }
+  le64 = Pointer { format: :le64 }
   Sniffer([
     Signature { name: "zip", any_of: [[Test("PK\x03\x04")]] },
     Signature {
@@ -12,10 +16,16 @@ fn zip_and_docx() -> Sniffer {
       parent: "zip",
       any_of: [
         [
-          Test.from_end("PK\x05\x06", at: 65_557, window: 65_557),
-          Test.from_previous("word/document.xml", at: 16, window: 1 << 56, via: [
-            Pointer { format: :le32 },
-          ]),
+          last_record,
+          zip64_mark.absent(),
+          Test.from_previous("word/document.xml", at: 0, window: 1 << 56, via: [le32]),
+        ],
+        [
+          last_record,
+          zip64_mark,
+          Test.from_previous("PK\x06\x07", at: -36),             // ZIP64's locator.
+          Test.from_previous("PK\x06\x06", at: 8, via: [le64]),  // Its end record.
+          Test.from_previous("word/document.xml", at: 48, window: 1 << 56, via: [le64]),
         ],
       ],
     },
