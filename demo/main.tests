@@ -34,6 +34,19 @@ test "plain text doesn't tie with the next lowest types" {
   expect formats.sniffer().identify(each("<html>", "%PDF-1.4"))?.chosen_by == :contents
 }
 
+test "mustard doesn't make a tar file" {
+  expect type_of(".".repeat(256) + "mustard and cress\n") == "text/plain"
+  expect type_of("<html>".pad_end(256) + "mustard</html>") == "text/html"
+
+  archive = zip_of([("a", concat([".".repeat(225), "mustard"]))])
+  expect archive.find_bytes("mustard") == 256 and type_of(archive) == "application/zip"
+}
+
+test "a tar has either mark, whatever its first member is named" {
+  header = concat(["GIF89a", zeros(251), each("ustar\0", "ustar  \0")])
+  expect type_of(header) == "application/x-tar"
+}
+
 test "a pointer is followed, unless the file was cut short" {
   header = concat(["MZ", zeros(58), "\0\x10\0\0"])
   program = concat([header, zeros(0x1000 - 64), "PE\0\0"])
