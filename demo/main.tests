@@ -1,4 +1,4 @@
-import random
+import random { Rng }
 import system { FakeDisk }
 import ../tests/archives { identify_sparse, large_zip_of, random_zip, zip_of }
 
@@ -42,9 +42,28 @@ test "mustard doesn't make a tar file" {
   expect archive.find_bytes("mustard") == 256 and type_of(archive) == "application/zip"
 }
 
+// Makes up text from the letters that the table's signatures use, with no zero byte.
+fn random_text(edit rng: Rng, size: Size) -> List<u8> {
+  letters = "  \n,0EMPZadrstu"
+  List.filled_by(size, _ => letters[rng.below(letters.size)])
+}
+
+test "no words at a tar's mark change the type of text, HTML or a ZIP" (seed: u32) {
+  var rng = random.new(seed)
+  words = concat(["ustar"[..rng.between(3, 5)], " ".repeat(rng.below(4)), random_text(edit rng, 3)])
+  expect type_of(concat([".".repeat(257), words])) == "text/plain"
+  expect type_of(concat(["<html>".pad_end(257), words])) == "text/html"
+  expect type_of(zip_of([("a", concat([".".repeat(226), words]))])) == "application/zip"
+}
+
 test "a tar has either mark, whatever its first member is named" {
   header = concat(["GIF89a", zeros(251), each("ustar\0", "ustar  \0")])
   expect type_of(header) == "application/x-tar"
+}
+
+test "binary data with only part of a tar's mark isn't a tar" {
+  mark = each("ustar", "ustar ", "ustar  ", "ustar \0", "ustar   \0", "ustar00\0", "usta\0")
+  expect type_of(concat([zeros(257), mark])) is none
 }
 
 test "a pointer is followed, unless the file was cut short" {
