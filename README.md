@@ -91,6 +91,11 @@ Signature { name: "text/plain", any_of: [[Test("\0", window: 1024).absent()]], p
 That's only a rule of thumb. It misses UTF-16, where each ASCII character has a zero byte, and it
 takes in binary data that happens to have no zero there.
 
+### Signatures that text could match
+The demo calls a file a tar if, at 257, it has "ustar" and a zero byte, or "ustar", two spaces and a
+zero byte. That misses the oldest tars, which have no such mark, and an empty one. It doesn't test
+the header's checksum, so any file with those bytes there is a tar, even a valid ZIP.
+
 ### Looking in a ZIP's directory
 A ZIP's last record says where its directory is. This finds the record, follows the number at 16 in
 it, and searches from there to the end. If that number is 0xFFFFFFFF, as in an archive of over 4 GB,

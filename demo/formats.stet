@@ -19,7 +19,12 @@ pub fn sniffer() -> Sniffer {
     Signature { name: "application/x-iso9660-image", any_of: [[Test("CD001", at: 0x8001)]] },
 
     // A tar file begins with its first member's name, which could look like another signature.
-    Signature { name: "application/x-tar", any_of: [[Test("ustar", at: 257)]], priority: 1 },
+    // The zero byte keeps a word such as "mustard" from passing for its mark.
+    Signature {
+      name: "application/x-tar",
+      any_of: [[Test("ustar\0", at: 257)], [Test("ustar  \0", at: 257)]],
+      priority: 1,
+    },
 
     // Searches have a low priority, since an archive that holds such a file would match too.
     Signature {
