@@ -66,6 +66,11 @@ test "binary data with only part of a tar's mark isn't a tar" {
   expect type_of(concat([zeros(257), mark])) is none
 }
 
+test "a list of countries isn't a DOS program" {
+  expect type_of(each("MZ,Mozambique\nNA,Namibia\n", "MZ")) == "text/plain"
+  expect type_of(concat(["MZ", zeros(62)])) == "application/x-dosexec"
+}
+
 test "a pointer is followed, unless the file was cut short" {
   header = concat(["MZ", zeros(58), "\0\x10\0\0"])
   program = concat([header, zeros(0x1000 - 64), "PE\0\0"])
