@@ -71,6 +71,15 @@ test "a list of countries isn't a DOS program" {
   expect type_of(concat(["MZ", zeros(62)])) == "application/x-dosexec"
 }
 
+test "two letters never turn text into a program, though they do binary data" (seed: u32) {
+  var rng = random.new(seed)
+  size = if rng.chance(0.5) { rng.below(1020) } else { rng.between(1020, 1024) }
+  rest = concat([random_text(edit rng, size), zeros(rng.below(3))])
+  is_text = type_of(concat(["..", rest])) == "text/plain"
+  expect type_of(concat(["MZ", rest]))
+    == if is_text { "text/plain" } else { "application/x-dosexec" }
+}
+
 test "a pointer is followed, unless the file was cut short" {
   header = concat(["MZ", zeros(58), "\0\x10\0\0"])
   program = concat([header, zeros(0x1000 - 64), "PE\0\0"])
