@@ -12,7 +12,7 @@ fn main() {
   sniffer = Sniffer([
     Signature { name: "gif", any_of: [[Test("GIF87a")], [Test("GIF89a")]] },
     Signature { name: "pdf", any_of: [[Test("%PDF-", window: 1024)]], priority: -1 },
-    Signature { name: "dos", any_of: [[Test("MZ")]] },
+    Signature { name: "dos", any_of: [[Test("MZ"), Test("\0", window: 1024)]] },
     Signature {
       name: "windows",
       parent: "dos",
@@ -25,7 +25,7 @@ fn main() {
 
   // Otherwise, keep what you've read in a Sample.
   var seen = Sample()
-  seen.add(0, "MZ")
+  seen.add(0, "MZ\x90\0")
   seen.add(60, [128, 0, 0, 0])
   match sniffer.sniff(seen) {
     :final(best) => Console.print(best?.name else "unknown")
@@ -95,6 +95,11 @@ takes in binary data that happens to have no zero there.
 The demo calls a file a tar if, at 257, it has "ustar" and a zero byte, or "ustar", two spaces and a
 zero byte. That misses the oldest tars, which have no such mark, and an empty one. It doesn't test
 the header's checksum, so any file with those bytes there is a tar, even a valid ZIP.
+
+It calls a file a DOS program if it begins with "MZ" and has a zero byte in its first 1,024.
+Contents can't always settle this. Other binary data that begins with "MZ" passes too, and a program
+with no zero there, or one that's cut off before its first, is taken for text. A Windows program is
+a subtype, so the same goes for it.
 
 ### Looking in a ZIP's directory
 A ZIP's last record says where its directory is. This finds the record, follows the number at 16 in

@@ -9,6 +9,7 @@ const elf = "application/x-elf"
 const ole = "application/x-ole-storage"
 
 pub fn sniffer() -> Sniffer {
+  early_zero = Test("\0", window: 1024)
   Sniffer([
     // Bytes at fixed offsets.
     Signature { name: "image/png", any_of: [[Test("\x89PNG\r\n\x1a\n")]] },
@@ -39,7 +40,7 @@ pub fn sniffer() -> Sniffer {
     },
 
     // This is only a rule of thumb, so it comes below every other type.
-    Signature { name: "text/plain", any_of: [[Test("\0", window: 1024).absent()]], priority: -2 },
+    Signature { name: "text/plain", any_of: [[early_zero.absent()]], priority: -2 },
 
     // Subtypes.
     Signature { name: zip, any_of: [[Test("PK\x03\x04")], [Test("PK\x05\x06")]] },
@@ -59,8 +60,8 @@ pub fn sniffer() -> Sniffer {
       any_of: [[Test("\x01\0", at: 16)], [Test("\0\x01", at: 16)]],
     },
 
-    // The DOS header says where the Windows header is.
-    Signature { name: dos, any_of: [[Test("MZ")]] },
+    // Text can begin with "MZ" too. The DOS header says where the Windows header is.
+    Signature { name: dos, any_of: [[Test("MZ"), early_zero]] },
     Signature {
       name: "application/vnd.microsoft.portable-executable",
       parent: dos,
