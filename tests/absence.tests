@@ -123,5 +123,36 @@ test "nor does it show that a pointer leads to a byte" {
   expect programs().sniff(seen) == :final(dos)
 }
 
+fn no_x_at_9() -> Sniffer { with_tests([Test("x", at: 9).absent()]) }
+
+test "it asks for the byte before its window too, so that it never has to go back" {
+  var seen = Sample(), short = Sample()
+  expect no_x_at_9().sniff(seen) == needs(2, at: 8)
+  seen.add(8, "9")
+  expect no_x_at_9().sniff(seen) == needs(1, at: 9)
+  seen.end_at(9)
+  expect no_x_at_9().sniff(seen) is :final(best) and places(best) == [(9, 0)]
+  short.end_at(8)
+  expect no_x_at_9().sniff(short) == :final(none)
+}
+
+test "it leaves that byte out once a size or a later byte shows that it's there" {
+  var bounded = Sample(), later = Sample()
+  bounded.end_at(20)
+  later.add(15, "-")
+  expect no_x_at_9().sniff(bounded) == needs(2, at: 8)
+  expect no_x_at_9().sniff(each(of_size(20), later)) == needs(1, at: 9)
+}
+
+test "one empty read settles a file that ends before its offset" {
+  sniffer = with_tests([Test("GIF89a"), Test("ustar", at: 257).absent()])
+  var seen = Sample()
+  expect sniffer.sniff(seen) == needs(6, at: 0)
+  seen.add(0, "GIF89a")
+  expect sniffer.sniff(seen) == needs(6, at: 256)
+  seen.end_at(256)
+  expect sniffer.sniff(seen) == :final(none)
+}
+
 expect with_tests([Test("x").absent().absent()]).identify("x") is none
 expect with_tests([Test.from_previous("x", at: 0).absent()]) fails :no_previous_test("only")
