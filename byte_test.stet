@@ -1,6 +1,6 @@
 // One test of a signature: some bytes, where to look for them, and whether they should be there.
 
-import ./pattern { Pattern, backward_search_lasts, file_decides, search_lasts }
+import ./pattern { Pattern, backward_search_lasts, file_decides, search_lasts, search_moves_on }
 import ./pointer { Pointer, destination, destination_lasts, follow_all }
 import ./sample { max_size }
 import ./view { Answer, Outcome, Range, View }
@@ -243,6 +243,8 @@ internal spec fn Test.byte_count(self) -> Int {
 // with.
 internal spec fn Test.is_chained(self) -> Bool { @offset is :from_previous(_) }
 
+internal spec fn Test.is_direct(self) -> Bool { @offset is :from_start(_) and @via.size == 0 }
+
 // Where the window begins in a whole file, before any cut, if there's a way to get there.
 spec fn Test.window_start(self, file: [u8], previous: Answer) -> Int? {
   :at(at) = @origin(:whole(file), previous) else return none
@@ -319,5 +321,32 @@ pub proof fn answer_lasts(
       search_lasts(byte_test.pattern, earlier, later, max(from, 0), to)
       backward_search_lasts(byte_test.pattern, earlier, later, max(from, 0), min(to, earlier.end()))
     }
+  }
+}
+
+// Before a test from the start with no pointers asked for a range, it asked for one that began no
+// later.
+pub proof fn answer_moves_on(
+  byte_test: Test,
+  earlier: View,
+  later: View,
+  before: Answer,
+  after: Answer,
+  second: Range,
+) {
+  require later.extends(earlier), byte_test.is_direct()
+  require byte_test.answer(later, after).asks_for(:bytes(second))
+  claim any first: Range {
+    byte_test.answer(earlier, before).asks_for(:bytes(first)) and first.at <= second.at
+  }
+
+  answer_lasts(byte_test, earlier, later, before, before)
+  if byte_test.offset is :from_start(from) {
+    search_lasts(byte_test.pattern, earlier, later, from, from + byte_test.window)
+    search_moves_on(byte_test.pattern, earlier, later, from, from + byte_test.window)
+  }
+
+  if byte_test.answer(earlier, before) is :open(at, size) {
+    prove byte_test.answer(earlier, before).asks_for(:bytes(Range { at, size }))
   }
 }

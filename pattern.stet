@@ -248,6 +248,20 @@ pub proof fn search_lasts(pattern: Pattern, earlier: View, later: View, from: In
   if before is :at(at) { place_lasts(pattern, earlier, later, at) }
 }
 
+// While it isn't settled, they only move its request forward.
+pub proof fn search_moves_on(pattern: Pattern, earlier: View, later: View, from: Int, to: Int) {
+  require later.extends(earlier), 0 <= from
+
+  spec before = pattern.first_place(earlier, from, min(to, earlier.end()))
+  spec after = pattern.first_place(later, from, min(to, later.end()))
+
+  claim if before is :open(first, _) and after is :open(second, _) { first <= second }
+
+  prove every start: Int {
+    if pattern.is_ruled_out(earlier, start) { pattern.is_ruled_out(later, start) }
+  }
+}
+
 // Going backward, the window has to stay where it is, as it does once the size is known.
 pub proof fn backward_search_lasts(
   pattern: Pattern,

@@ -105,6 +105,38 @@ pub fn known_size_is_not_needed(sniffer: Sniffer, seen: Sample, name: [u8]) -> B
   seen.size() is none or sniffer.sniff(seen, name) is not :needs_size(_)
 }
 
+// If all the tests count from the start and have no pointers, no request begins before an earlier
+// one, whatever arrives between them.
+pub fn requests_move_forward(
+  signatures: [Signature],
+  before: Sample,
+  arrivals: [Arrival],
+  name: [u8],
+) -> Bool {
+  proved require every signature in signatures { signature.is_direct() }
+  claim result
+
+  sniffer = Sniffer(signatures) catch _ { return true }
+  var after = copy before
+  for arrival in arrivals {
+    invariant View.partial(after).extends(:partial(before))
+
+    apply(edit after, arrival) catch _ {}
+  }
+
+  :needs(first, _) = sniffer.sniff(before, name) else return true
+  :needs(second, _) = sniffer.sniff(after, name) else return true
+  proof sniff.request_moves_on(
+    sniffer,
+    signatures,
+    :partial(before),
+    :partial(after),
+    first,
+    second,
+  )
+  first.at <= second.at
+}
+
 // A caller that gives what's asked for, even a few bytes at a time, is never refused by the sample,
 // comes to an end, and has the whole file's answer then. One that doesn't know the size reads on.
 pub fn reading_finds_the_answer(

@@ -4,8 +4,8 @@
 part proofs/ranking
 
 import ./hierarchy { Entry, ancestors_share_line, is_arranged, line }
-import ./signature { Status, earlier, goes_first, signature_lasts }
-import ./view { Need, View }
+import ./signature { Status, earlier, goes_first, signature_lasts, wants_move_on }
+import ./view { Need, Range, View }
 
 const ruled_out = Status { alternative: none, need: none }
 

@@ -1,6 +1,6 @@
 // Says how to recognize one type, and how far some data bears that out.
 
-import ./byte_test { Test, answer_lasts }
+import ./byte_test { Test, answer_lasts, answer_moves_on }
 import ./view { Answer, Need, Outcome, Range, View }
 
 pub data Signature {
@@ -194,6 +194,13 @@ internal spec fn Signature.is_shown_by(self, evidence: Evidence, view: View) -> 
   }
 }
 
+// Whether all of its tests count from the start, and have no pointers.
+internal spec fn Signature.is_direct(self) -> Bool {
+  every tests in @any_of {
+    every byte_test in tests { byte_test.is_direct() }
+  }
+}
+
 // A signature that matches goes on matching, and one that's settled stays just as it is.
 pub proof fn signature_lasts(signature: Signature, earlier: View, later: View) {
   require later.extends(earlier)
@@ -223,6 +230,35 @@ pub proof fn evidence_lasts(
 
   signature_lasts(signature, earlier, later)
   tests_last(signature.any_of[before.alternative], earlier, later)
+}
+
+// Before such a signature wanted a range, it wanted one that began no later.
+pub proof fn wants_move_on(signature: Signature, earlier: View, later: View, second: Range) {
+  require later.extends(earlier), signature.is_direct(), signature.wants(:bytes(second), later)
+  claim any first: Range {
+    signature.wants(:bytes(first), earlier) and first.at <= second.at
+  }
+
+  prove every tests in signature.any_of {
+    (not all_pass(tests, earlier) or all_pass(tests, later))
+      and (not one_fails(tests, earlier) or one_fails(tests, later))
+  } by {
+    tests_last(tests, earlier, later)
+  }
+
+  prove every tests in signature.any_of {
+    every index in 0..tests.size {
+      if answer_of(tests, index, later).asks_for(:bytes(second)) {
+        any first: Range {
+          answer_of(tests, index, earlier).asks_for(:bytes(first)) and first.at <= second.at
+        }
+      }
+    }
+  } by {
+    spec before = answer_of(tests, index - 1, earlier)
+    spec after = answer_of(tests, index - 1, later)
+    answer_moves_on(tests[index], earlier, later, before, after, second)
+  }
 }
 
 proof fn tests_last(tests: [Test], earlier: View, later: View) {

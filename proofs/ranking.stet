@@ -72,6 +72,43 @@ proof fn type_does_last(entries: [Entry], index: Int, before: View, after: View)
   }
 }
 
+// A type that could matter later could matter before too, and then wanted something no further on.
+pub proof fn next_moves_on(
+  entries: [Entry],
+  before: View,
+  after: View,
+  first: Range,
+  second: Range,
+) {
+  require after.extends(before), every entry in entries { entry.signature.is_direct() }
+  require is_next(:bytes(first), entries, before), is_next(:bytes(second), entries, after)
+  claim first.at <= second.at
+
+  prove every index in 0..entries.size { type_lasts(entries, index, before, after) } by {
+    type_does_last(entries, index, before, after)
+  }
+
+  prove every index in 0..entries.size {
+    if type_wants(entries, index, :bytes(second), after) and not is_beaten(entries, index, after) {
+      first.at <= second.at
+    }
+  } by {
+    prove is_open(entries, index, before) and not is_beaten(entries, index, before)
+    prove every member in line(entries, index) {
+      if entries.get(member) is some(entry) and entry.signature.wants(:bytes(second), after) {
+        first.at <= second.at
+      }
+    } by {
+      wants_move_on(entries[member].signature, before, after, second)
+      prove every range: Range {
+        if entries[member].signature.wants(:bytes(range), before) {
+          could_matter(:bytes(range), entries, before)
+        }
+      }
+    }
+  }
+}
+
 // If a type matches, each type in its line has a status that says which alternative passed.
 pub proof fn line_has_passed(statuses: [Status], entries: [Entry], index: Size, view: View) {
   require are_statuses(statuses, entries, view),

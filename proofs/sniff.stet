@@ -123,6 +123,22 @@ proof fn evidence_lasts(
   }
 }
 
+internal proof fn request_moves_on(
+  sniffer: Sniffer,
+  signatures: [Signature],
+  before: View,
+  after: View,
+  first: Range,
+  second: Range,
+) {
+  require sniffer.is_made_from(signatures), every listed in signatures { listed.is_direct() }
+  require after.extends(before)
+  require sniffer.is_request(:bytes(first), before), sniffer.is_request(:bytes(second), after)
+  claim first.at <= second.at
+
+  ranking.next_moves_on(sniffer.entries, before, after, first, second)
+}
+
 internal proof fn ties_are_listed(
   sniffer: Sniffer,
   signatures: [Signature],

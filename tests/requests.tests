@@ -180,6 +180,7 @@ test "the lowest range that could matter is asked for, and the largest one there
 
 // This is what the order is for: a caller that can't seek back can skip what isn't asked for.
 test "from the start and without pointers, reading only ever moves forward" (seed: u32) {
+  knows_end = each(true, false)
   in_many_worlds(seed, (types, file, _, edit rng) => {
     var direct = copy types
     for edit plain in direct {
@@ -192,10 +193,15 @@ test "from the start and without pointers, reading only ever moves forward" (see
 
     sniffer = build(direct)
     var seen = Sample()
-    seen.end_at(file.size)
+
+    // Most callers only learn of the end from an empty read.
+    if knows_end { seen.end_at(file.size) }
+    var position = 0
     while sniffer.sniff(seen) is :needs(range, _) {
-      expect range.at >= seen.extent()
-      seen.add(range.at, file[range.at..].first_items(rng.between(1, range.size)))
+      expect range.at >= position
+      chunk = file[min(range.at, file.size)..].first_items(rng.between(1, range.size))
+      if chunk.is_empty() { seen.end_at(range.at) } else { seen.add(range.at, chunk) }
+      position = range.at + chunk.size
     }
   })
 }
