@@ -23,6 +23,8 @@
 9. I'm never asked for a size that's known.
 10. A test for absence never passes on data that has those bytes in its window.
 11. Tests for absence don't affect the answers, requests or speed of a table that has none.
+12. If all my tests count from the start and have no pointers, and I give what's asked for, no
+    request begins before an earlier one.
 
 ## Other rules
 ### Verdicts

@@ -65,10 +65,12 @@ and requests always count from the start.
 
 `.absent()` turns any of these into a test for absence, as in
 `Test.from_end("%%EOF", at: 1024, window: 1024).absent()`. It looks in the same place, and passes if
-the bytes are nowhere in its window. While the plain test is undecided, it asks for the same range,
-or for the size. Its match is 0 bytes where its window begins, after any cut at offset 0, and a test
-that counts from it counts from there. It isn't quite the plain test's opposite: both fail if the
-offset is beyond the end, a pointer leads outside the data, or the test that they count from fails.
+the bytes are nowhere in its window. Its match is 0 bytes where its window begins, after any cut at
+offset 0, and a test that counts from it counts from there. It isn't quite the plain test's
+opposite: both fail if the offset is beyond the end, a pointer leads outside the data, or the test
+that they count from fails. While the plain test is undecided, it asks for the same range, or for
+the size. If it has no pointers, and the data isn't known to reach its offset, it adds the one byte
+before that range.
 
 Among the types that match:
 1. A subtype beats its parent.
@@ -195,13 +197,15 @@ Tests:
 - A test for absence never passes, even on a sample, if the file has those bytes wholly inside its
   window. On complete data it passes whenever they aren't there, unless its offset is beyond the
   end, or a pointer or the test that it counts from fails. While the plain test is undecided, it
-  asks for the same thing.
+  asks for the same thing, but for the one byte that's added as "Signatures" says.
 
 Requests:
 - A range or the size is asked for only if a type that could still win or tie is waiting for it,
   for its own signature or an ancestor's.
 - A range starts at a missing byte, and stops by the known end. It's the lowest that's wanted, and
   the largest at that offset. It covers the rest of a pointer, or else as much as NOTES.md says.
+- If all the tests count from the start and have no pointers, no request begins before an earlier
+  one, whatever the sample is told between them, and even if only an empty read shows the end.
 - The size is asked for only if it isn't known, and no range is wanted.
 - Complete data always gets a final verdict. If you give what's asked for from a file that doesn't
   change, even a byte at a time, and call `end_at` when a read returns nothing, you reach the whole
@@ -230,7 +234,6 @@ only a few requests.
   name's last part and the hint in lower case, and that the longest hint that it accepts counts.
 - Which fault and which type a refused table or test is blamed on, which contradiction is named if a
   size has several, and the wording of all messages.
-- That requests only move forward if all the tests count from the start and have no pointers.
 - Speed. test/large.stet searches 64 MB of data in both directions, runs 10,000 signatures and a
   chain of a million tests, and checks the answers. It prints the times but sets no limit on them,
   so it only notices a slowdown that's drastic. The same goes for the tests that give a million

@@ -150,10 +150,21 @@ inline fn Test.search(self, view: View, at: Int) -> Outcome {
 fn Test.check_absence(self, view: View, at: Int) -> Outcome {
   require at <= max_size
   proved require at >= 0 or @via.is_empty()
+  proved require @offset is not :from_end(_) or view.known_size() is not none
   claim result.gives(@absence(view, at), view)
 
   search = @search(view, at)
   if search is :found(_) { return :absent }
+
+  // If the window turns out to be empty, the byte before it settles whether the data gets that far.
+  // Asking for it only then would send the caller backward.
+  if search is :needs(range) and @via.is_empty() and view.min_size() < at {
+    // Nothing has been seen this far on, so the search is still at the start of its window.
+    prove every offset in at - 1..view.end() { view.byte(offset) is none }
+    prove range.at == at
+    return :needs(Range { at: at - 1, size: range.size + 1 })
+  }
+
   if search is :needs(_) | :needs_size { return search }
 
   // A window may begin where the data ends, but a pointer has to lead to a byte.
@@ -221,6 +232,7 @@ spec fn Test.absence(self, view: View, at: Int) -> Answer {
     :at(_) => :nowhere
     :nowhere if last >= view.end() => :nowhere
     :nowhere => if view.goes_past(last) { :at(max(at, 0)) } else { :open(last, 1) }
+    :open(_, size) if @via.size == 0 and not view.goes_past(last) => :open(last, size + 1)
     :open(_, _) | :unsized => @place(view, at)
   }
 }
@@ -294,10 +306,19 @@ pub proof fn absence_is_never_wrong(
   absence_is_exact(byte_test, file, after)
 }
 
-// While the plain test is undecided, the test for absence asks for the same thing.
+// While the plain test is undecided, the test for absence asks for the same thing. With no
+// pointers, it adds the byte before that range if the data isn't known to reach its offset.
 pub proof fn absence_asks_alike(plain: Test, view: View, previous: Answer) {
-  claim plain.answer(view, previous).is_settled()
-    or plain.absent().answer(view, previous) == plain.answer(view, previous)
+  require not plain.is_for_absence
+
+  spec answer = plain.answer(view, previous)
+  spec may_end_first = plain.via.size == 0
+    and plain.origin(view, previous) is :at(from)
+    and not view.goes_past(from - 1)
+
+  claim answer.is_settled()
+    or plain.absent().answer(view, previous)
+      == if may_end_first and answer is :open(at, size) { :open(at - 1, size + 1) } else { answer }
 }
 
 // Once a test has passed or failed, more bytes and the size leave it as it is, if the same goes for

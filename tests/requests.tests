@@ -50,7 +50,12 @@ fn test_standing(plain: PlainTest, previous: Int?, seen: Sample) -> Standing {
   }
 
   search = search_standing(plain, from, seen)
-  if not plain.is_for_absence or not search.wanted.is_empty() { return search }
+  if not plain.is_for_absence { return search }
+  if search.wanted.first() is some(range) {
+    if not plain.via.is_empty() or from <= (seen.size() else seen.extent()) { return search }
+    return Standing { wanted: [Range { at: range.at - 1, size: range.size + 1 }] }
+  }
+
   if search.has_passed { return Standing {} }
 
   // The offset is outside the data unless there's a byte here.
