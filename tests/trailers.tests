@@ -85,6 +85,34 @@ test "a search from the end asks for the last 64 KB of its window first" {
   expect sniffer.sniff(of_size(1_000_000)) == needs(65_536, at: 934_464)
 }
 
+test "a request from the back spans the bytes that have been given" {
+  sniffer = with_tests([Test.from_end("END", at: 100, window: 100)])
+  var seen = of_size(12)
+  seen.add(0, "..")
+  seen.add(5, "..")
+  expect sniffer.sniff(seen) == needs(10, at: 2)
+}
+
+test "a search from the end of a half-finished download takes a few requests" {
+  file = List.filled(1 << 20, u8('t'))
+  sniffer = with_tests([Test.from_end("END!", at: file.size, window: file.size)])
+  var seen = of_size(file.size)
+  for at in 0..file.size by 8192 { seen.add(at, file[at..at + 4096]) }
+
+  for (size, at) in [
+    (61_440, 987_136),
+    (61_440, 921_600),
+    (126_976, 790_528),
+    (258_048, 528_384),
+    (520_192, 4096),
+  ] {
+    expect sniffer.sniff(seen) == needs(size, at: at)
+    seen.add(at, file[at..at + size])
+  }
+
+  expect sniffer.sniff(seen) == :final(none)
+}
+
 test "a window that's cut at offset 0 still ends where it would have" {
   sniffer = with_tests([Test.from_end("x", at: 10, window: 7)])
   expect places(sniffer.identify("xxxxx")) == [(1, 1)]
