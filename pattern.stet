@@ -277,6 +277,46 @@ pub proof fn backward_search_lasts(
   claim before is :open(_, _) or pattern.last_place(later, from, to) == before
 }
 
+// Once a search has all of the range that it asked for, it's settled, or else at least twice as far
+// into its window, and at least 64 KB.
+pub proof fn search_doubles(pattern: Pattern, earlier: View, later: View, from: Int, to: Int) {
+  require later.extends(earlier), 0 <= from
+
+  spec before = pattern.first_place(earlier, from, min(to, earlier.end()))
+  spec after = pattern.first_place(later, from, min(to, later.end()))
+
+  claim if before is :open(at, size)
+      and later.has_all(at, min(at + size, later.end()))
+      and after is :open(next, _) {
+    next - from >= max(65_536, 2 * (at - from))
+  }
+
+  search_moves_on(pattern, earlier, later, from, to)
+}
+
+pub proof fn backward_search_doubles(
+  pattern: Pattern,
+  earlier: View,
+  later: View,
+  from: Int,
+  to: Int,
+) {
+  require later.extends(earlier)
+
+  spec before = pattern.last_place(earlier, from, to)
+  spec after = pattern.last_place(later, from, to)
+
+  claim if before is :open(at, size)
+      and later.has_all(at, at + size)
+      and after is :open(next, next_size) {
+    to - (next + next_size) >= max(65_536, 2 * (to - (at + size)))
+  }
+
+  prove every start: Int {
+    if pattern.is_ruled_out(earlier, start) { pattern.is_ruled_out(later, start) }
+  }
+}
+
 // In either direction, a search of a whole file finds a place just if the bytes are in its window.
 pub proof fn file_decides(pattern: Pattern, file: [u8], from: Int, to: Int) {
   require 0 <= from, to <= file.size

@@ -1,6 +1,7 @@
 // The laws that take several calls to state. Each function makes the real calls, and is proved to
 // return true for all arguments. The package's users can't import this file.
 
+import ./pattern { Pattern, backward_search_doubles, search_doubles }
 import ./sniff { Sample, Signature, Sniffer }
 import ./view { View }
 
@@ -199,6 +200,74 @@ proof fn fewer_are_unseen(before: Sample, after: Sample, at: Int, size: Int) {
     <= unseen_count(before, size)
 
   if size > 0 { fewer_are_unseen(before, after, at, size - 1) }
+}
+
+// A search that's given all that the file has of each range makes one request for the first 64 KB
+// of its window, and at most one more for each doubling of that, whatever gaps the sample had. As
+// in a test, one that goes backward knows the size.
+pub fn search_needs_few_requests(
+  pattern: Pattern,
+  from: Size,
+  to: Size,
+  is_backward: Bool,
+  start: Sample,
+  file: [u8],
+) -> ProofOnly<Bool> {
+  proved require View.whole(file).extends(:partial(start))
+  proved require not is_backward or start.known_size() is not none
+  claim succeeds and result
+
+  var seen = copy start
+  spec var count = 0
+  loop {
+    invariant View.whole(file).extends(:partial(seen))
+    invariant View.partial(seen).extends(:partial(start))
+    invariant count >= 0 and (count == 0 or reach(count - 1) < to - from)
+    invariant if depth(pattern, from, to, is_backward, seen) is some(bytes) {
+      reach(count) <= bytes < to - from
+    }
+
+    outcome = if is_backward {
+      pattern.search_backward(:partial(seen), from, min(to, seen.end))
+    } else {
+      pattern.search(:partial(seen), from, min(to, seen.end))
+    }
+
+    :needs(range) = outcome else return proof_only(count == 0 or reach(count - 1) < to - from)
+    spec before = seen
+    spec count += 1
+    if range.at < file.size { seen.add(range.at, file[range.at..].first_items(range.size)) }
+    if range.at + range.size > file.size { seen.end_at(max(range.at, file.size)) }
+
+    proof search_doubles(pattern, :partial(before), :partial(seen), from, to)
+    proof backward_search_doubles(
+      pattern,
+      :partial(before),
+      :partial(seen),
+      from,
+      min(to, seen.end),
+    )
+  }
+}
+
+// How large a window this many requests have to be enough for.
+spec fn reach(count: Int) -> Int {
+  decreases max(0, count)
+  claim result >= 0
+
+  if count <= 0 { 0 } else { max(65_536, 2 * reach(count - 1)) }
+}
+
+// How much of its window a search has been through, if it isn't settled.
+spec fn depth(pattern: Pattern, from: Int, to: Int, is_backward: Bool, seen: Sample) -> Int? {
+  end = min(to, seen.end)
+  if is_backward {
+    :open(at, size) = pattern.last_place(:partial(seen), from, end) else return none
+    end - (at + size)
+  } else {
+    :open(at, _) = pattern.first_place(:partial(seen), from, end) else return none
+    at - from
+  }
 }
 
 // Under another name, data can only be reported as a type that it had tied with.

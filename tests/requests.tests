@@ -1,8 +1,10 @@
 // Checks which range is asked for, against a slow model that lists every range that's worth
 // reading.
 
-import sniff { Pointer, Range, Sample }
+import random
+import sniff { Pointer, Range, Sample, Test }
 import ./model { best_of, in_many_worlds, reveal_some }
+import ./trailers { of_size, with_tests }
 import ./worlds { PlainTest, PlainType, build }
 
 // What a test, a signature or a type comes to so far. It's ruled out if it has none of these.
@@ -209,4 +211,34 @@ test "from the start and without pointers, reading only ever moves forward" (see
       position = range.at + chunk.size
     }
   })
+}
+
+test "a search makes one request for 64 KB and one for each doubling, whatever the gaps" (
+  seed: u32,
+) {
+  var rng = random.new(seed)
+  doublings = rng.below(4)
+  file = List.filled(rng.between(50_000, 65_536) << doublings, u8('t'))
+  var seen = of_size(file.size), at = 0
+  longest = rng.between(100, 100_000)
+  while at < file.size {
+    run = file[at..].first_items(
+      if rng.chance(0.3) { rng.between(1, 4) } else { rng.below(longest) }
+    )
+    if rng.chance(0.5) { seen.add(at, run) }
+    at += run.size
+  }
+
+  bytes = each("END!", "t!t")
+  forward = Test(bytes, window: file.size)
+  backward = Test.from_end(bytes, at: file.size, window: file.size)
+  sniffer = with_tests([each(forward, backward)])
+  var count = 0
+  while sniffer.sniff(seen) is :needs(range, _) {
+    count += 1
+    expect count <= 1 + doublings
+    seen.add(range.at, file[range.at..range.at + range.size])
+  }
+
+  expect sniffer.sniff(seen) == :final(none)
 }
