@@ -25,6 +25,8 @@
 11. Tests for absence don't affect the answers, requests or speed of a table that has none.
 12. If all my tests count from the start and have no pointers, and I give what's asked for, no
     request begins before an earlier one.
+13. If I give all of each range, the number of requests for one search grows only with the logarithm
+    of its window, in either direction, whatever gaps my sample has.
 
 ## Other rules
 ### Verdicts
@@ -75,8 +77,9 @@
   own.
 - A search asks for 64 KB from its first missing byte that matters, or for as much as it has been
   through if that's more, but never goes beyond its window.
-- A test from the end with no pointers asks from the back, even if it has no window. It asks for the
-  unbroken run of missing bytes that ends at the last one that matters, within the same limits.
+- A test from the end with no pointers asks from the back, even if it has no window. Its range ends at
+  the last missing byte that matters, and begins at the lowest missing one within the same limits.
+- In either direction, a range may span bytes that have been given.
 
 ### Samples
 - A pushed chunk lands after the furthest byte seen, even one that `add` gave further ahead.

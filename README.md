@@ -165,8 +165,9 @@ lead far ahead, so if you can't seek, set yourself a limit, and then use the mat
 with `:needs`. A call fails if it contradicts the sample, as when a file changes while you read it,
 or a stream finishes short of its stated size.
 
-Each `sniff` tests the table afresh, so read all of a range before you call it again. If you call it
-after every chunk of a stream instead, a wide search takes time in the square of the stream's size.
+Each `sniff` tests the table afresh, so read all of a range before you call it again, though it may
+span bytes that you've given. If you call it after every chunk of a stream instead, a wide search
+takes time in the square of the stream's size.
 
 A search takes linear time, in whatever order the bytes came. With a mask it can take the window's
 size times the pattern's, and each gap in the sample can cost it the square of the pattern's size.
@@ -206,6 +207,10 @@ Requests:
   the largest at that offset. It covers the rest of a pointer, or else as much as NOTES.md says.
 - If all the tests count from the start and have no pointers, no request begins before an earlier
   one, whatever the sample is told between them, and even if only an empty read shows the end.
+- If you give all of each range, and call `end_at` where the file falls short of one, a search makes
+  one request for the first 64 KB of its window, and at most one more for each doubling of that.
+  That holds in either direction, whatever gaps the sample has. It counts one search by itself, and
+  not the requests for a pointer, the size, the byte before a test for absence or any other test.
 - The size is asked for only if it isn't known, and no range is wanted.
 - Complete data always gets a final verdict. If you give what's asked for from a file that doesn't
   change, even a byte at a time, and call `end_at` when a read returns nothing, you reach the whole
@@ -226,8 +231,7 @@ Samples and tables:
 - `Sniffer(…)`, `sniff` and `identify` always end, and never panic.
 
 The proofs assume the claims of Stet's standard library and of `glob`, and that memory doesn't run
-out. No rule rests on a check at run time. They don't say that a verdict comes quickly, or after
-only a few requests.
+out. No rule rests on a check at run time. They don't say that a verdict comes quickly.
 
 ## What's only tested
 - Whether a hint matches a name, which is left to `glob`. It's proved only that `glob` is given the

@@ -68,10 +68,12 @@ pub fn Pattern.search_backward(self, view: View, from: Size, to: Size) -> Outcom
     } else if @is_contradicted(view, start) {
       end -= 1
     } else {
-      // The request stops at any byte that has been seen, since it has to begin at a missing one.
       gap = view.last_gap(start, end) else return :found(start)
       size = max(first_request, to - (gap + 1))
-      at = view.gap_start(max(from, gap + 1 - size), gap)
+
+      // The request has to begin at a missing byte, but may span others that have been seen.
+      limit = max(from, gap + 1 - size)
+      at = limit + view.run(limit).size
       return :needs(Range { at, size: gap + 1 - at })
     }
   }
@@ -173,8 +175,9 @@ spec fn Pattern.is_first_candidate(self, view: View, from: Int, to: Int, at: Int
     and every earlier in from..at { @is_ruled_out(view, earlier) }
 }
 
-// Going backward, the last such place decides. The request is for the unseen bytes that lead up to
-// its last gap, in the window: at most 64 KB of them, or as many as lie after that gap.
+// Going backward, the last such place decides. The request ends with its last gap, and begins at
+// the lowest unseen byte in the window that keeps it to 64 KB, or to as much as lies after that
+// gap.
 pub spec fn Pattern.last_place(self, view: View, from: Int, to: Int) -> Answer {
   claim match result {
     :at(at) => @is_last_candidate(view, from, to, at) and @is_at(view, at)
@@ -188,7 +191,7 @@ pub spec fn Pattern.last_place(self, view: View, from: Int, to: Int) -> Answer {
   start = @last_candidate(view, from, to) else return :nowhere
   gap = view.last_unseen(start, start + @bytes.size) else return :at(start)
   end = gap + 1
-  at = view.unseen_since(max(from, end - max(65_536, to - end)), gap)
+  at = view.first_unseen(max(from, end - max(65_536, to - end)), gap) else gap
   :open(at, end - at)
 }
 

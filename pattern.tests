@@ -74,8 +74,9 @@ expect search_back("abc", "abcx?x") == :found(0)
 expect search_back("abc", "abca?c") == :needs(Range { at: 4, size: 1 })
 expect search_back("abc", "?x?x") == :absent
 
-// A request ends at the last byte that matters, and goes back to a seen byte or the window's start.
-expect search_back("abc", "??x???c") == :needs(Range { at: 3, size: 3 })
+// A request ends at the last byte that matters, and begins at the window's first missing one.
+expect search_back("abc", "??x???c") == :needs(Range { at: 0, size: 6 })
+expect search_back("abc", "xx?x???c") == :needs(Range { at: 2, size: 5 })
 expect search_back("abc", "????x?") == :needs(Range { at: 0, size: 4 })
 expect search_back("abc", "??????", 2) == :needs(Range { at: 2, size: 4 })
 

@@ -106,17 +106,6 @@ pub fn View.last_gap(self, from: Size, to: Size) -> Size? {
   none
 }
 
-// Returns where the gap that holds an offset begins, but looks no further back than `from`.
-pub fn View.gap_start(self, from: Size, at: Size) -> Size {
-  proved require from <= at and @byte(at) is none
-  claim result == @unseen_since(from, at)
-
-  match self {
-    :whole(bytes) => max(from, bytes.size)
-    :partial(sample) => max(from, sample.gap_start(at))
-  }
-}
-
 // The claims are written in terms of these definitions.
 
 // The byte that has been seen at an offset.
@@ -167,15 +156,6 @@ pub spec fn View.last_unseen(self, from: Int, to: Int) -> Int? {
 
   if from >= to { return none }
   if @byte(to - 1) is none { to - 1 } else { @last_unseen(from, to - 1) }
-}
-
-// The start of the longest run of unseen bytes in `from..to` that reaches `to`.
-pub spec fn View.unseen_since(self, from: Int, to: Int) -> Int {
-  decreases max(0, to - from)
-  claim min(from, to) <= result <= to and (result <= from or @byte(result - 1) is not none)
-  claim every at in result..to { @byte(at) is none }
-
-  if from >= to or @byte(to - 1) is not none { to } else { @unseen_since(from, to - 1) }
 }
 
 // Whether this view knows all that an earlier one did. A whole file extends each sample of it.

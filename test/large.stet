@@ -108,6 +108,29 @@ fn large_data_from_the_end() {
   })
 }
 
+// Searches all of the data, of which every other block is held, and gives all of each range.
+fn finishes_download(data: [u8], block: Size, sniffer: Sniffer) -> Bool {
+  var seen = Sample(), requests = 0
+  seen.set_size(data.size)
+  for index in 0..data.size / block by 2 { seen.add(index * block, data[index * block..][..block]) }
+  while sniffer.sniff(seen) is :needs(range, _) {
+    seen.add(range.at, data[range.at..range.at + range.size])
+    requests += 1
+  }
+
+  requests == 11 and sniffer.sniff(seen) == :final(none)
+}
+
+fn half_finished_downloads() {
+  data = List.filled(data_size, u8('t'))
+  for (kind, mask) in [("plain", List<u8>()), ("masked", concat(["\xdf\xdf\xdf\xff"]))] {
+    timed("a {kind} search of 64 MB with gaps", () => finishes_download(data, 4096, searcher(mask)))
+    timed("a {kind} backward search of 64 MB with gaps", () => {
+      finishes_download(data, 4096, back_searcher("END!", mask))
+    })
+  }
+}
+
 fn large_absence() {
   data = List.filled(data_size, u8('t'))
   forward = Test("\0", window: 1 << 56).absent()
@@ -147,6 +170,7 @@ fn large_tables() {
 fn main() {
   large_data()
   large_data_from_the_end()
+  half_finished_downloads()
   large_absence()
   large_tables()
 }

@@ -86,7 +86,7 @@ fn search_standing(plain: PlainTest, from: Int, seen: Sample) -> Standing {
       else return Standing { has_passed: true, at: start }
 
     range = if is_backward {
-      last_gap(seen, max(from, 0), start + plain.bytes.size)
+      all_gaps(seen, max(from, 0), start + plain.bytes.size)
     } else {
       Range { at, size: to - at }
     }
@@ -97,12 +97,11 @@ fn search_standing(plain: PlainTest, from: Int, seen: Sample) -> Standing {
   Standing {}
 }
 
-// The last unbroken run of missing bytes between two offsets.
-fn last_gap(seen: Sample, from: Int, to: Int) -> Range {
-  var end = to
+// From the first missing byte between two offsets to the last.
+fn all_gaps(seen: Sample, from: Int, to: Int) -> Range {
+  var at = from, end = to
+  while seen.get(at) is not none { at += 1 }
   while seen.get(end - 1) is not none { end -= 1 }
-  var at = end
-  while at > from and seen.get(at - 1) is none { at -= 1 }
   Range { at, size: end - at }
 }
 
