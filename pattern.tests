@@ -93,3 +93,14 @@ test "going backward, requests for a huge window double in size too" {
 
   expect sizes == [64, 64, 128, 256]
 }
+
+// This would run into the time limit if each place were compared from its unseen end.
+test "a long pattern soon gets past the edge of a gap, going either way" {
+  size = 200_000
+  pattern = Pattern("x".repeat(size), List.filled(each(0, size), u8(0xdf)))
+  var front = Sample(), back = Sample()
+  front.add(0, "-".repeat(size))
+  back.add(size, "-".repeat(size))
+  expect pattern.search(:partial(front), 0, 2 * size) == :needs(Range { at: size, size })
+  expect pattern.search_backward(:partial(back), 0, 2 * size) == :needs(Range { at: 0, size })
+}

@@ -252,3 +252,13 @@ test "a million blocks can be given in two passes, going either way" {
 
   expect sample.run(0) == "abcd".repeat(1_000_000).bytes
 }
+
+// This would run into the time limit if closing each gap moved all the others in the range.
+test "one call can close 400,000 gaps, at either end of a million" {
+  var sample = Sample()
+  for block in 0..1_000_000 { sample.add(block * 2, "a") }
+  at = each(0, 1_200_000)
+  bytes = "ab".repeat(400_000)
+  sample.add(at, bytes)
+  expect sample.run(at).starts_with(bytes) and sample.get(1_000_001) is none
+}
