@@ -65,7 +65,7 @@ pub fn Pattern.search_backward(self, view: View, from: Size, to: Size) -> Outcom
       proof run_decides(self, view, end - run.size, run)
       if @find_last_in(run) is some(index) { return :found(end - run.size + index) }
       end -= run.size - @bytes.size + 1
-    } else if @is_contradicted(view, start) {
+    } else if @is_contradicted_backward(view, start) {
       end -= 1
     } else {
       gap = view.last_gap(start, end) else return :found(start)
@@ -121,6 +121,18 @@ fn Pattern.is_contradicted(self, view: View, start: Size) -> Bool {
   claim result == @is_ruled_out(view, start)
 
   for index in 0..@bytes.size {
+    if view.get(start + index) is some(byte) and not @allows(index, byte) { return true }
+  }
+
+  false
+}
+
+// Going backward, the bytes that have been seen are mostly a place's last, so this tries them
+// first.
+fn Pattern.is_contradicted_backward(self, view: View, start: Size) -> Bool {
+  claim result == @is_ruled_out(view, start)
+
+  for index in reverse 0..@bytes.size {
     if view.get(start + index) is some(byte) and not @allows(index, byte) { return true }
   }
 
