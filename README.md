@@ -171,7 +171,8 @@ takes time in the square of the stream's size.
 
 A search takes linear time, in whatever order the bytes came. With a mask it can take the window's
 size times the pattern's, and each gap in the sample can cost it the square of the pattern's size.
-Adding bytes in a random order slows down once there are tens of thousands of gaps.
+Adding bytes in a random order slows down once there are tens of thousands of gaps. So does filling
+them from the middle of the sample, so give a range from the back in one `add`.
 
 ## What's proved
 These hold for every table and all data.
@@ -238,10 +239,11 @@ out. No rule rests on a check at run time. They don't say that a verdict comes q
   name's last part and the hint in lower case, and that the longest hint that it accepts counts.
 - Which fault and which type a refused table or test is blamed on, which contradiction is named if a
   size has several, and the wording of all messages.
-- Speed. test/large.stet searches 64 MB of data in both directions, runs 10,000 signatures and a
-  chain of a million tests, and checks the answers. It prints the times but sets no limit on them,
-  so it only notices a slowdown that's drastic. The same goes for the tests that give a million
-  blocks out of order.
+- Speed. test/large.stet searches 64 MB of data in both directions, with and without gaps, runs
+  10,000 signatures and a chain of a million tests, and checks the answers. It prints the times but
+  sets no limit on them, so it only notices a slowdown that's drastic. The same goes for the tests
+  that give a million blocks out of order, close 400,000 gaps in one call, or put a long pattern
+  beside a gap.
 - The text and ZIP signatures above, the demo's loop and some of its formats.
 
 The tests also compare verdicts, requests and hints with plain models, on random tables of up to 40

@@ -56,15 +56,16 @@ pub fn Sample.add(edit self, at: Size, bytes: [u8]) fails Contradiction {
 
   if bytes.is_empty() { return }
   if at + bytes.size > @end { fail :byte_past_end(max(at, @end)) }
-  if @first_change(at, bytes) is some(changed) { fail :changed_byte(changed) }
+  first = @piece_index(at)
+  if @first_change(first, at, bytes) is some(changed) { fail :changed_byte(changed) }
 
-  var done = 0
-  while done < bytes.size {
-    invariant 0 <= done and @is_with(old self, at, bytes[..min(done, bytes.size)])
-    decreases bytes.size - done
-
-    known = @run(at + done).size
-    done += if known > 0 { known } else { @fill_gap(at + done, bytes[done..]) }
+  // Closing a gap moves the pieces on one side of it, so a call that spans several starts on the
+  // side that has fewer.
+  spans_pieces = @pieces.get(first + 1) is some(second) and second.at < at + bytes.size
+  if spans_pieces and @pieces.size - @piece_index(at + bytes.size) < first {
+    @fill_backward(at, bytes)
+  } else {
+    @fill_forward(at, bytes)
   }
 }
 
@@ -176,7 +177,7 @@ internal fn Sample.run_before(self, end: Size) -> [u8] {
 }
 
 // Returns where the gap that holds an offset begins.
-internal fn Sample.gap_start(self, at: Size) -> Size {
+fn Sample.gap_start(self, at: Size) -> Size {
   proved require @byte(at) is none
   claim result <= at and (result == 0 or @byte(result - 1) is not none)
   claim every offset in result..at { @byte(offset) is none }
@@ -205,12 +206,14 @@ fn Sample.piece_index(self, at: Int) -> Size {
   low
 }
 
-// Returns the first offset at which the bytes differ from those that have been seen.
-fn Sample.first_change(self, at: Size, bytes: [u8]) -> Size? {
+// Returns the first offset at which the bytes differ from those that have been seen, given
+// the index of the first piece that they could overlap.
+fn Sample.first_change(self, first: Size, at: Size, bytes: [u8]) -> Size? {
+  proved require first == @piece_index(at)
   claim (result is none) == @agrees_with(at, bytes)
   claim if result is some(changed) { @first_differs(at, bytes, changed) }
 
-  for index in @piece_index(at)..@pieces.size {
+  for index in first..@pieces.size {
     // The bytes agree with each piece so far.
     invariant every done in @pieces.items()[..index] {
       every offset in max(at, done.at)..min(at + bytes.size, done.end()) {
@@ -228,10 +231,47 @@ fn Sample.first_change(self, at: Size, bytes: [u8]) -> Size? {
   none
 }
 
+// Stores those of the bytes that are missing, from the first to the last. It's inlined because a
+// call here costs a small `add` about 15%.
+inline fn Sample.fill_forward(edit self, at: Size, bytes: [u8]) {
+  proved require at + bytes.size <= @end and @agrees_with(at, bytes)
+  claim @is_with(old self, at, bytes)
+
+  var done = 0
+  while done < bytes.size {
+    invariant 0 <= done and @is_with(old self, at, bytes[..min(done, bytes.size)])
+    decreases bytes.size - done
+
+    known = @run(at + done).size
+    done += if known > 0 { known } else { @fill_gap(at + done, bytes[done..]) }
+  }
+}
+
+// Does the same, from the last to the first.
+fn Sample.fill_backward(edit self, at: Size, bytes: [u8]) {
+  proved require at + bytes.size <= @end and @agrees_with(at, bytes)
+  claim @is_with(old self, at, bytes)
+
+  var left = bytes.size
+  while left > 0 {
+    invariant 0 <= left <= bytes.size and @is_with(old self, at + left, bytes[left..])
+    decreases left
+
+    known = @run_before(at + left).size
+    if known > 0 {
+      left = max(0, left - known)
+    } else {
+      start = max(at, @gap_start(at + left - 1))
+      left -= @fill_gap(start, bytes[start - at..left])
+    }
+  }
+}
+
 // Stores as many of the bytes as fit in the gap at an offset, and returns how many that was.
 fn Sample.fill_gap(edit self, at: Size, bytes: [u8]) -> Size {
   proved require @byte(at) is none and not bytes.is_empty() and at + bytes.size <= @end
   claim 0 < result <= bytes.size and @is_with(old self, at, bytes[..result])
+  claim result == bytes.size or (old self).byte(at + result) is not none
 
   index = @piece_index(at)
   count = if @pieces.get(index) is some(next) { min(bytes.size, next.at - at) } else { bytes.size }
