@@ -1,10 +1,7 @@
 # Notes
 
 ## Open questions about the spec
-- **Should a test for absence pass if its offset is outside the data?** Its ticket passes it "if the
-  bytes are nowhere in its window", but SPEC.md and rule 5 fail any such test, and they're kept. So
-  "no PE where this number points" fails if the number is cut off or points outside the data, and
-  "no x at 9" fails on 8 bytes. The edges are under "Tests for absence".
+None.
 
 ## Rules that must always hold
 1. A final verdict never changes when more bytes or the size arrive, in whatever order they come.
@@ -22,7 +19,8 @@
    file's.
 9. I'm never asked for a size that's known.
 10. A test for absence never passes on data that has those bytes in its window.
-11. Tests for absence don't affect the answers, requests or speed of a table that has none.
+11. Tests for absence don't affect the answers or requests of a table that has none. Supporting them
+    costs such a table about 2% in speed, which is accepted.
 12. If all my tests count from the start and have no pointers, and I give what's asked for, no
     request begins before an earlier one.
 13. If I give all of each range, the number of requests for one search grows only with the logarithm
@@ -62,8 +60,12 @@
   offset, fails its test without asking for bytes.
 
 ### Tests for absence
-- A window may begin just where the data ends, and then the test passes. So "no = after KEY" passes
-  on "KEY". A pointer has to lead to one of the data's bytes, as it does for any test.
+- A test for absence fails if its offset is outside the data, though the bytes aren't there. So
+  "no x at 9" fails on 8 bytes.
+- A window may begin just where the data ends, and then the test passes. So "no x at 9" passes on 9
+  bytes, and "no = after KEY" passes on "KEY".
+- A pointer has to lead to one of the data's bytes, as it does for any test. So "no PE where this
+  number points" fails if the number is cut off, or points before the data, to its end or beyond.
 - A test with no `window` has one of its bytes' size, which is cut at offset 0 like any other. It
   passes if the cut leaves too little to hold the bytes, or nothing. So "no # before KEY" passes on
   "KEY".

@@ -171,6 +171,7 @@ takes time in the square of the stream's size.
 
 A search takes linear time, in whatever order the bytes came. With a mask it can take the window's
 size times the pattern's, and each gap in the sample can cost it the square of the pattern's size.
+The unread rest of the data counts as a gap, even in a new sample that's read as it's asked for.
 Adding bytes in a random order slows down once there are tens of thousands of gaps. So does filling
 them from the middle of the sample, so give a range from the back in one `add`.
 
@@ -244,7 +245,7 @@ out. No rule rests on a check at run time. They don't say that a verdict comes q
   sets no limit on them, so it only notices a slowdown that's drastic. The same goes for the tests
   that give a million blocks out of order, close 400,000 gaps in one call, or put a long pattern
   beside a gap.
-- The text and ZIP signatures above, the demo's loop and some of its formats.
+- The text, tar, DOS and ZIP signatures above, the demo's loop and some of its other formats.
 
 The tests also compare verdicts, requests and hints with plain models, on random tables of up to 40
 types and with bytes arriving in any order.
