@@ -161,7 +161,6 @@ fn Test.check_absence(self, view: View, at: Int) -> Outcome {
   if search is :needs(range) and @via.is_empty() and view.min_size() < at {
     // Nothing has been seen this far on, so the search is still at the start of its window.
     prove every offset in at - 1..view.end() { view.byte(offset) is none }
-    prove range.at == at
     return :needs(Range { at: at - 1, size: range.size + 1 })
   }
 
@@ -361,7 +360,6 @@ pub proof fn answer_moves_on(
     byte_test.answer(earlier, before).asks_for(:bytes(first)) and first.at <= second.at
   }
 
-  answer_lasts(byte_test, earlier, later, before, before)
   if byte_test.offset is :from_start(from) {
     search_lasts(byte_test.pattern, earlier, later, from, from + byte_test.window)
     search_moves_on(byte_test.pattern, earlier, later, from, from + byte_test.window)

@@ -271,10 +271,6 @@ pub proof fn search_moves_on(pattern: Pattern, earlier: View, later: View, from:
   spec after = pattern.first_place(later, from, min(to, later.end()))
 
   claim if before is :open(first, _) and after is :open(second, _) { first <= second }
-
-  prove every start: Int {
-    if pattern.is_ruled_out(earlier, start) { pattern.is_ruled_out(later, start) }
-  }
 }
 
 // Going backward, the window has to stay where it is, as it does once the size is known.

@@ -120,8 +120,6 @@ pub fn requests_move_forward(
   sniffer = Sniffer(signatures) catch _ { return true }
   var after = copy before
   for arrival in arrivals {
-    invariant View.partial(after).extends(:partial(before))
-
     apply(edit after, arrival) catch _ {}
   }
 

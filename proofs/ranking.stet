@@ -93,6 +93,7 @@ pub proof fn next_moves_on(
       first.at <= second.at
     }
   } by {
+    // A type never reopens, and one that's beaten stays so.
     prove is_open(entries, index, before) and not is_beaten(entries, index, before)
     prove every member in line(entries, index) {
       if entries.get(member) is some(entry) and entry.signature.wants(:bytes(second), after) {
