@@ -79,8 +79,8 @@ None.
   own.
 - A search asks for 64 KB from its first missing byte that matters, or for as much as it has been
   through if that's more, but never goes beyond its window.
-- A test from the end with no pointers asks from the back, even if it has no window. Its range ends at
-  the last missing byte that matters, and begins at the lowest missing one within the same limits.
+- A test from the end with no pointers asks from the back, even if it has no window. Its range ends
+  at the last missing byte that matters, and begins at the lowest missing one in the same limits.
 - In either direction, a range may span bytes that have been given.
 
 ### Samples

@@ -240,6 +240,7 @@ out. No rule rests on a check at run time. They don't say that a verdict comes q
   name's last part and the hint in lower case, and that the longest hint that it accepts counts.
 - Which fault and which type a refused table or test is blamed on, which contradiction is named if a
   size has several, and the wording of all messages.
+- How many requests a search makes through `sniff`. The proof calls the search itself.
 - Speed. test/large.stet searches 64 MB of data in both directions, with and without gaps, runs
   10,000 signatures and a chain of a million tests, and checks the answers. It prints the times but
   sets no limit on them, so it only notices a slowdown that's drastic. The same goes for the tests

@@ -214,6 +214,7 @@ pub fn search_needs_few_requests(
   proved require View.whole(file).extends(:partial(start))
   proved require not is_backward or start.known_size() is not none
   claim succeeds and result
+  claim terminates
 
   var seen = copy start
   spec var count = 0
@@ -224,6 +225,8 @@ pub fn search_needs_few_requests(
     invariant if depth(pattern, from, to, is_backward, seen) is some(bytes) {
       reach(count) <= bytes < to - from
     }
+
+    decreases max(0, to - from - reach(count))
 
     outcome = if is_backward {
       pattern.search_backward(:partial(seen), from, min(to, seen.end))
