@@ -210,7 +210,7 @@ Requests:
 - If all the tests count from the start and have no pointers, no request begins before an earlier
   one, whatever the sample is told between them, and even if only an empty read shows the end.
 - If you give all of each range, and call `end_at` where the file falls short of one, a search makes
-  one request for the first 64 KB of its window, and at most one more for each doubling of that.
+  at most one request for the first 64 KB of its window, and one more for each doubling of that.
   That holds in either direction, whatever gaps the sample has. It counts one search by itself, and
   not the requests for a pointer, the size, the byte before a test for absence or any other test.
 - The size is asked for only if it isn't known, and no range is wanted.

@@ -200,9 +200,9 @@ proof fn fewer_are_unseen(before: Sample, after: Sample, at: Int, size: Int) {
   if size > 0 { fewer_are_unseen(before, after, at, size - 1) }
 }
 
-// A search that's given all that the file has of each range makes one request for the first 64 KB
-// of its window, and at most one more for each doubling of that, whatever gaps the sample had. As
-// in a test, one that goes backward knows the size.
+// A search that's given all that the file has of each range makes at most one request for the first
+// 64 KB of its window, and one more for each doubling of that, whatever gaps the sample had. As in
+// a test, one that goes backward knows the size.
 pub fn search_needs_few_requests(
   pattern: Pattern,
   from: Size,
