@@ -4,26 +4,23 @@
 None.
 
 ## Rules that must always hold
-1. A final verdict never changes when more bytes or the size arrive, in whatever order they come.
+1. A final verdict is the whole file's, and never changes when more bytes or the size arrive, in
+   whatever order they come. If I give whatever is asked for, I reach one.
 2. A type is reported only if its signature matches the data, and so does each of its ancestors'.
 3. No type that matches is more specific than the one reported, or outranks it.
 4. A file's name only chooses among types that tie on their contents.
 5. An offset that points outside the data fails that test, even one for absence, and nothing else.
    The exception is a window that counts from the end or from the previous test, with no pointers,
    which is cut at offset 0. No data causes a panic.
-6. I'm never asked for bytes in vain: a range starts at a byte that I haven't given, and stays
-   within the end that I've told of. So complete data always gets a final verdict.
+6. I'm never asked for anything in vain. A range starts at a byte that I haven't given, and stays
+   within the end that I've told of, and a size that's known isn't asked for. So complete data
+   always gets a final verdict.
 7. A test is only ever measured from the data's exact size, never from a bound, and a known size
    never changes.
-8. If I give whatever is asked for, bytes or size, I reach a final verdict, and it's the whole
-   file's.
-9. I'm never asked for a size that's known.
-10. A test for absence never passes on data that has those bytes in its window.
-11. Tests for absence don't affect the answers or requests of a table that has none. Supporting them
-    costs such a table about 2% in speed, which is accepted.
-12. If all my tests count from the start and have no pointers, and I give what's asked for, no
-    request begins before an earlier one.
-13. If I give all of each range, the number of requests for one search grows only with the logarithm
+8. A test for absence never passes on data that has those bytes in its window.
+9. If all my tests count from the start and have no pointers, and I give what's asked for, no
+   request begins before an earlier one.
+10. If I give all of each range, the number of requests for one search grows only with the logarithm
     of its window, in either direction, whatever gaps my sample has.
 
 ## Other rules
