@@ -79,6 +79,20 @@ test "a finished stream has a size, even if it's empty or ends short of a bound"
   expect sample.set_size(4) fails :changed_size(known, 4) and known == bytes.size
 }
 
+test "a pushed chunk follows the furthest byte seen, even one that was added further ahead" {
+  var sample = Sample(), sized = Sample()
+  sample.push("ab")
+  sample.add(8, "yz")
+  sample.push("cd")
+  sample.finish()
+  expect sample.size() == 12
+
+  sized.set_size(10)
+  sized.push("ab")
+  sized.add(8, "yz")
+  expect sized.push("cd") fails :byte_past_end(10)
+}
+
 test "what contradicts a stated size is refused, and changes nothing" {
   var sample = Sample()
   sample.set_size(300)

@@ -61,6 +61,16 @@ test "a type that could outrank the match is waited for" {
     and best.name == "pdf"
 }
 
+test "a search's match doesn't count until the places before it are ruled out" {
+  sniffer = Sniffer([Signature { name: "pdf", any_of: [[Test("%PDF-", window: 1024)]] }])
+  var seen = Sample()
+  seen.add(100, "%PDF-")
+  expect sniffer.sniff(seen) == :needs(Range { at: 0, size: 1024 }, none)
+  seen.add(0, ".".repeat(100))
+  expect sniffer.sniff(seen) is :final(some(best))
+    and best.evidence[0].ranges == [Range { at: 100, size: 5 }]
+}
+
 fn matching(name: Str, priority: Int, take parent: Text? = none) -> Signature {
   Signature { name, any_of: [[]], priority, parent }
 }
@@ -121,6 +131,13 @@ test "the longest hint wins a tie, and then the type that was listed first" {
 
   expect sniffer.identify("", "a.tar.gz")?.name == "tarball"
   expect sniffer.identify("", "a.gz")?.name == "gzip"
+}
+
+test "a wildcard counts toward a hint's length, so it can beat an exact hint" {
+  exact = Signature { name: "exact", any_of: [[]], hints: ["makefile"] }
+  wild = Signature { name: "wild", any_of: [[]], hints: ["makefile*"] }
+  best = try Sniffer(each([exact, wild], [wild, exact])).identify("", "Makefile")
+  expect best.name == "wild" and best.tied_with == ["exact"] and best.chosen_by == :file_name
 }
 
 test "a tie that's left after the hints is put down to the listing" {

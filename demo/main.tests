@@ -1,13 +1,16 @@
 import random { Rng }
+import sniff { Range }
 import system { FakeDisk }
 import ../tests/archives { identify_sparse, large_zip_of, random_zip, zip_of }
 
 with Fs, Disk, FileInfo, FileControl = FakeDisk.new()
 
-fn type_of(bytes: [u8], name: Str = "data") -> Text? {
+fn match_of(bytes: [u8], name: Str = "data") -> Match? {
   io.save("./{name}", bytes)
-  identify_file(formats.sniffer(), "./{name}")?.name
+  identify_file(formats.sniffer(), "./{name}")
 }
+
+fn type_of(bytes: [u8], name: Str = "data") -> Text? { match_of(bytes, name)?.name }
 
 fn zeros(count: Size) -> List<u8> { List.filled(count, u8(0)) }
 
@@ -19,6 +22,23 @@ test "files are identified by what they hold" {
   expect type_of("<!doctype html>\n<Html>") == "text/html"
   expect type_of(concat(["PK\x03\x04", zeros(26), "%PDF-1.7"])) == "application/zip"
   expect type_of(concat([zeros(0x8001), "CD001"])) == "application/x-iso9660-image"
+}
+
+test "a JPEG, a gzip and a WAV go by their headers, and an AVI isn't a WAV" {
+  expect type_of("\xff\xd8\xff\xe0") == "image/jpeg"
+  expect type_of("\x1f\x8b\x08\0") == "application/gzip"
+  expect type_of("RIFF\0\0\0\0WAVE") == "audio/wav"
+  expect type_of("RIFF\0\0\0\0AVI ") is none
+}
+
+test "an ELF file of type 1 is an object file, in either byte order" {
+  header = concat(["\x7fELF", zeros(12)])
+  best = try match_of(concat([header, each("\x01\0", "\0\x01")]))
+  expect best.name == "application/x-object"
+  expect best.evidence.map(step => step.name) == ["application/x-elf", "application/x-object"]
+  expect best.evidence[0].ranges == [Range { at: 0, size: 4 }]
+  expect best.evidence[1].ranges == [Range { at: 16, size: 2 }]
+  expect type_of(concat([header, "\x02\0"])) == "application/x-elf"
 }
 
 test "a file with no zero byte in its first 1,024 is text, unless it has another type" {
@@ -91,6 +111,14 @@ test "an old Office file's name says which kind it is" {
   header: [u8] = "\xd0\xcf\x11\xe0\xa1\xb1\x1a\xe1"
   expect type_of(header, "Budget.XLS") == "application/vnd.ms-excel"
   expect type_of(header) == "application/x-ole-storage"
+
+  word = try match_of(header, "a.doc")
+  expect word.name == "application/msword" and word.chosen_by == :file_name
+  expect word.tied_with == ["application/x-ole-storage", "application/vnd.ms-excel"]
+
+  other = try match_of(header, "a.bin")
+  expect other.name == "application/x-ole-storage" and other.chosen_by == :listing_order
+  expect other.tied_with == ["application/msword", "application/vnd.ms-excel"]
 }
 
 const docx = "application/vnd.openxmlformats-officedocument.wordprocessingml.document"

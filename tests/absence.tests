@@ -144,6 +144,34 @@ test "it leaves that byte out once a size or a later byte shows that it's there"
   expect no_x_at_9().sniff(each(of_size(20), later)) == needs(1, at: 9)
 }
 
+test "it asks for that byte when it counts from a match, too" {
+  sniffer = with_tests([Test("KEY"), Test.from_previous("=", at: 5).absent()])
+  var seen = Sample()
+  seen.add(0, "KEY")
+  expect sniffer.sniff(seen) == needs(2, at: 4)
+
+  var short = copy seen
+  short.end_at(4)
+  expect sniffer.sniff(short) == :final(none)
+  seen.add(4, ".:")
+  expect sniffer.sniff(seen) is :final(best) and places(best) == [(0, 3), (5, 0)]
+}
+
+test "it doesn't ask for the byte before a pointer's target" {
+  sniffer = with_tests([Test("PE", at: 2, via: [Pointer { format: :byte }]).absent()])
+  var seen = Sample()
+  seen.add(0, "MZ\x40")
+  expect sniffer.sniff(seen) == needs(2, at: 64)
+}
+
+test "that byte comes on top of a wide window's first 64 KB, and only once" {
+  sniffer = with_tests([Test("\0", at: 10, window: 200_000).absent()])
+  var seen = Sample()
+  expect sniffer.sniff(seen) == needs(65_537, at: 9)
+  seen.add(9, "t".repeat(65_537))
+  expect sniffer.sniff(seen) == needs(65_536, at: 65_546)
+}
+
 test "one empty read settles a file that ends before its offset" {
   sniffer = with_tests([Test("GIF89a"), Test("ustar", at: 257).absent()])
   var seen = Sample()
