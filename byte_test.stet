@@ -105,25 +105,25 @@ internal fn Test.size(self) -> Size {
 
 // Looks for the place at which the test passes, given the outcome of the one before it. A test that
 // counts from that one shares its outcome until it has passed, and so asks for nothing of its own.
-internal fn Test.check(self, view: View, previous: Outcome = :absent) -> Outcome {
+internal fn Test.check(self, view: View, previous: Outcome = :failed) -> Outcome {
   proved require previous.gives(previous.answer(), view)
   claim result.gives(@answer(view, previous.answer()), view)
 
   // This counts from the start of the data, and may be before it.
   var at: Int = match @offset {
     :from_start(distance) => distance
-    :from_end(distance) => (view.size() else return :needs_size) - distance
+    :from_end(distance) => (view.size() else return :needs(:size)) - distance
     :from_previous(distance) => {
-      :found(base) = previous else return previous
-      if distance > view.end() - base { return :absent }
+      :passed(base) = previous else return previous
+      if distance > view.end() - base { return :failed }
       base + distance
     }
   }
 
   if not @via.is_empty() {
-    if at < 0 { return :absent }
+    if at < 0 { return :failed }
     place = follow_all(view, at, @via)
-    :found(target) = place else return place
+    :passed(target) = place else return place
     at = target
   }
 
@@ -136,7 +136,7 @@ inline fn Test.search(self, view: View, at: Int) -> Outcome {
   require at <= max_size
   claim result.gives(@place(view, at), view)
 
-  if at + @window <= 0 { return :absent }
+  if at + @window <= 0 { return :failed }
   from = max(at, 0)
   to = min(at + @window, view.end())
   if @offset is :from_end(_) and @via.is_empty() {
@@ -146,7 +146,6 @@ inline fn Test.search(self, view: View, at: Int) -> Outcome {
   }
 }
 
-// As for any test, the outcome is `:found` if it passes, and `:absent` if it fails.
 fn Test.check_absence(self, view: View, at: Int) -> Outcome {
   require at <= max_size
   proved require at >= 0 or @via.is_empty()
@@ -154,26 +153,26 @@ fn Test.check_absence(self, view: View, at: Int) -> Outcome {
   claim result.gives(@absence(view, at), view)
 
   search = @search(view, at)
-  if search is :found(_) { return :absent }
+  if search is :passed(_) { return :failed }
 
   // If the window turns out to be empty, the byte before it settles whether the data gets that far.
   // Asking for it only then would send the caller backward.
-  if search is :needs(range) and @via.is_empty() and view.min_size() < at {
+  if search is :needs(:bytes(range)) and @via.is_empty() and view.min_size() < at {
     // Nothing has been seen this far on, so the search is still at the start of its window.
     prove every offset in at - 1..view.end() { view.byte(offset) is none }
-    return :needs(Range { at: at - 1, size: range.size + 1 })
+    return :needs(:bytes(Range { at: at - 1, size: range.size + 1 }))
   }
 
-  if search is :needs(_) | :needs_size { return search }
+  if search is :needs(_) { return search }
 
   // A window may begin where the data ends, but a pointer has to lead to a byte.
   from = max(at, 0)
   size_needed = if @via.is_empty() { from } else { from + 1 }
-  if size_needed > view.end() { return :absent }
-  if size_needed <= view.min_size() { return :found(from) }
+  if size_needed > view.end() { return :failed }
+  if size_needed <= view.min_size() { return :passed(from) }
 
   // A bound has left no room for the bytes, and the data may turn out to end before the offset.
-  :needs(Range { at: size_needed - 1, size: 1 })
+  :needs(:bytes(Range { at: size_needed - 1, size: 1 }))
 }
 
 // The claims are written in terms of these definitions.

@@ -32,19 +32,19 @@ pub fn Pattern.search(self, view: View, from: Size, to: Size) -> Outcome {
     run = view.run(start).first_items(to - start)
     if run.size >= @bytes.size {
       proof run_decides(self, view, start, run)
-      if @find_in(run) is some(index) { return :found(start + index) }
+      if @find_in(run) is some(index) { return :passed(start + index) }
       start += run.size - @bytes.size + 1
     } else if @is_contradicted(view, start) {
       start += 1
     } else {
       // Nothing that has been seen rules this place out, so either it matches or it has a gap.
-      gap = view.first_gap(start, start + @bytes.size) else return :found(start)
+      gap = view.first_gap(start, start + @bytes.size) else return :passed(start)
       size = max(first_request, gap - from)
-      return :needs(Range { at: gap, size: min(size, to - gap) })
+      return :needs(:bytes(Range { at: gap, size: min(size, to - gap) }))
     }
   }
 
-  :absent
+  :failed
 }
 
 // Looks for the last match that lies wholly between the offsets `from` and `to`.
@@ -63,22 +63,22 @@ pub fn Pattern.search_backward(self, view: View, from: Size, to: Size) -> Outcom
     run = view.run_before(end).last_items(end - from)
     if run.size >= @bytes.size {
       proof run_decides(self, view, end - run.size, run)
-      if @find_last_in(run) is some(index) { return :found(end - run.size + index) }
+      if @find_last_in(run) is some(index) { return :passed(end - run.size + index) }
       end -= run.size - @bytes.size + 1
     } else if @is_contradicted_backward(view, start) {
       end -= 1
     } else {
-      gap = view.last_gap(start, end) else return :found(start)
+      gap = view.last_gap(start, end) else return :passed(start)
       size = max(first_request, to - (gap + 1))
 
       // The request has to begin at a missing byte, but may span others that have been seen.
       limit = max(from, gap + 1 - size)
       at = limit + view.run(limit).size
-      return :needs(Range { at, size: gap + 1 - at })
+      return :needs(:bytes(Range { at, size: gap + 1 - at }))
     }
   }
 
-  :absent
+  :failed
 }
 
 fn Pattern.find_in(self, run: [u8]) -> Size? {

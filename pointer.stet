@@ -30,24 +30,26 @@ pub fn follow_all(view: View, start: Size, pointers: [Pointer]) -> Outcome {
   var at = start
   for pointer in pointers {
     outcome = pointer.follow(view, at)
-    :found(target) = outcome else return outcome
+    :passed(target) = outcome else return outcome
     at = target
   }
 
-  :found(at)
+  :passed(at)
 }
 
-// The outcome is absent if the number, or the offset that it leads to, is outside the data.
+// Fails the test if the number, or the offset that it leads to, is outside the data.
 fn Pointer.follow(self, view: View, at: Size) -> Outcome {
   claim result.gives(@target(view, at), view)
 
   to = at + @format.size
-  if to > view.end() { return :absent }
-  if view.first_gap(at, to) is some(gap) { return :needs(Range { at: gap, size: to - gap }) }
+  if to > view.end() { return :failed }
+  if view.first_gap(at, to) is some(gap) {
+    return :needs(:bytes(Range { at: gap, size: to - gap }))
+  }
 
   // This is worked out in 128 bits, so that a hostile number can't wrap around into the data.
   target = i128(@format.read(view, at)) * @scale + @add + if @is_relative { at } else { 0 }
-  if 0 <= target < view.end() { :found(Int(target)) } else { :absent }
+  if 0 <= target < view.end() { :passed(Int(target)) } else { :failed }
 }
 
 fn Format.read(self, view: View, at: Size) -> u64 {

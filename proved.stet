@@ -234,7 +234,8 @@ pub fn search_needs_few_requests(
       pattern.search(:partial(seen), from, min(to, seen.end))
     }
 
-    :needs(range) = outcome else return proof_only(count == 0 or reach(count - 1) < to - from)
+    :needs(:bytes(range)) =
+      outcome else return proof_only(count == 0 or reach(count - 1) < to - from)
     spec before = seen
     spec count += 1
     if range.at < file.size { seen.add(range.at, file[range.at..].first_items(range.size)) }

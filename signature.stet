@@ -67,7 +67,7 @@ internal fn Signature.evidence(self, view: View, alternative: Size) -> Evidence 
   proved require @first_pass(view) == alternative
   claim @is_shown_by(result, view)
 
-  var ranges = List<Range>(), outcome = Outcome.absent
+  var ranges = List<Range>(), outcome = Outcome.failed
   for done, byte_test in @any_of[alternative] {
     invariant outcome.gives(answer_of(@any_of[alternative], done - 1, view), view)
     invariant ranges.size == done and every index, range in ranges {
@@ -76,7 +76,7 @@ internal fn Signature.evidence(self, view: View, alternative: Size) -> Evidence 
     }
 
     outcome = byte_test.check(view, outcome)
-    :found(at) = outcome else panic("evidence was wanted of a test that didn't pass")
+    :passed(at) = outcome else panic("evidence was wanted of a test that didn't pass")
     ranges.push(Range { at, size: byte_test.size() })
   }
 
@@ -95,7 +95,7 @@ fn check_all(tests: [Test], view: View) -> Progress {
     }
   }
 
-  var need: Need? = none, outcome = Outcome.absent
+  var need: Need? = none, outcome = Outcome.failed
   for done, byte_test in tests {
     invariant outcome.gives(answer_of(tests, done - 1, view), view)
 
@@ -113,10 +113,9 @@ fn check_all(tests: [Test], view: View) -> Progress {
 
     outcome = byte_test.check(view, outcome)
     match outcome {
-      :found(_) => {}
-      :absent => return :failed
-      :needs(range) => need = earlier(need, Need.bytes(range))
-      :needs_size => need = earlier(need, Need.size)
+      :passed(_) => {}
+      :failed => return :failed
+      :needs(next) => need = earlier(need, next)
     }
   }
 

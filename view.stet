@@ -5,12 +5,14 @@ import ./sample { Sample }
 // The bytes from offset `at` up to, but not including, `at + size`.
 pub data Range { at: Size, size: Size }
 
-// The result of looking in a view for some bytes, a pointer's target or the place at which a test
-// passes. Only the last two cases can change as more is learned.
-pub type Outcome = found(Size) | absent | needs(Range) | needs_size
-
 // What to ask the caller for.
 pub type Need = bytes(Range) | size
+
+// How a test comes out, or one of its steps: following a pointer, or searching for its bytes.
+pub type Outcome =
+  | passed(Size)  // The offset of the match, or the one that a pointer leads to.
+  | failed
+  | needs(Need)  // This is the only case that can change as more is learned.
 
 pub type View = whole([u8]) | partial(read Sample)
 
@@ -188,17 +190,16 @@ pub spec fn Answer.asks_for(self, need: Need) -> Bool {
 
 pub spec fn Outcome.answer(self) -> Answer {
   match self {
-    :found(at) => :at(at)
-    :absent => :nowhere
-    :needs(range) => :open(range.at, range.size)
-    :needs_size => :unsized
+    :passed(at) => :at(at)
+    :failed => :nowhere
+    :needs(:bytes(range)) => :open(range.at, range.size)
+    :needs(:size) => :unsized
   }
 }
 
 pub spec fn Outcome.gives(self, answer: Answer, view: View) -> Bool {
   answer == @answer() and match self {
-    :found(_) | :absent => true
-    :needs(range) => view.lacks(:bytes(range))
-    :needs_size => view.lacks(:size)
+    :passed(_) | :failed => true
+    :needs(need) => view.lacks(need)
   }
 }
