@@ -103,18 +103,22 @@ internal fn Test.size(self) -> Size {
   if @is_for_absence { 0 } else { @pattern.bytes.size }
 }
 
-// Looks for the place at which the test passes, given the outcome of the one before it. A test that
-// counts from that one shares its outcome until it has passed, and so asks for nothing of its own.
-internal fn Test.check(self, view: View, previous: Outcome = :failed) -> Outcome {
-  proved require previous.gives(previous.answer(), view)
-  claim result.gives(@answer(view, previous.answer()), view)
+// Looks for the place at which the test passes, given the outcome of the one before it, if there is
+// one. A test that counts from that one shares its outcome until it has passed, and so asks for
+// nothing of its own.
+internal fn Test.check(self, view: View, previous: Outcome? = none) -> Outcome {
+  spec before = previous?.answer() else :nowhere
+
+  proved require is_previous(previous, before, view)
+  claim result.gives(@answer(view, before), view)
 
   // This counts from the start of the data, and may be before it.
   var at: Int = match @offset {
     :from_start(distance) => distance
     :from_end(distance) => (view.size() else return :needs(:size)) - distance
     :from_previous(distance) => {
-      :passed(base) = previous else return previous
+      outcome = previous else return :failed  // A table that would get here is refused.
+      :passed(base) = outcome else return outcome
       if distance > view.end() - base { return :failed }
       base + distance
     }
@@ -146,33 +150,33 @@ inline fn Test.search(self, view: View, at: Int) -> Outcome {
   }
 }
 
+// Passes where the plain test's search fails, provided that the data reaches the offset.
 fn Test.check_absence(self, view: View, at: Int) -> Outcome {
   require at <= max_size
   proved require at >= 0 or @via.is_empty()
   proved require @offset is not :from_end(_) or view.known_size() is not none
   claim result.gives(@absence(view, at), view)
 
-  search = @search(view, at)
-  if search is :passed(_) { return :failed }
-
-  // If the window turns out to be empty, the byte before it settles whether the data gets that far.
-  // Asking for it only then would send the caller backward.
-  if search is :needs(:bytes(range)) and @via.is_empty() and view.min_size() < at {
-    // Nothing has been seen this far on, so the search is still at the start of its window.
-    prove every offset in at - 1..view.end() { view.byte(offset) is none }
-    return :needs(:bytes(Range { at: at - 1, size: range.size + 1 }))
-  }
-
-  if search is :needs(_) { return search }
-
   // A window may begin where the data ends, but a pointer has to lead to a byte.
   from = max(at, 0)
-  size_needed = if @via.is_empty() { from } else { from + 1 }
-  if size_needed > view.end() { return :failed }
-  if size_needed <= view.min_size() { return :passed(from) }
+  last_needed = if @via.is_empty() { from - 1 } else { from }
+  if last_needed >= view.end() { return :failed }
+  if last_needed < view.min_size() {
+    return match @search(view, at) {
+      :passed(_) => :failed
+      :failed => :passed(from)
+      :needs(need) => :needs(need)
+    }
+  }
 
-  // A bound has left no room for the bytes, and the data may turn out to end before the offset.
-  :needs(:bytes(Range { at: size_needed - 1, size: 1 }))
+  // The data may yet end before that byte. It's asked for along with whatever the search wants,
+  // since asking for it afterward would send the caller backward.
+  search = @search(view, at)
+  to = if search is :needs(:bytes(range)) { range.at + range.size } else { last_needed + 1 }
+
+  // Nothing has been seen this far on, so the search can't have got past the start of its window.
+  prove every offset in last_needed..view.end() { view.byte(offset) is none }
+  :needs(:bytes(Range { at: last_needed, size: to - last_needed }))
 }
 
 // The claims are written in terms of these definitions.
@@ -195,6 +199,12 @@ spec fn Test.is_made_from(
     and @via == via
     and @window == (window else bytes.size)
     and not @is_for_absence
+}
+
+// Whether an outcome gives the previous test's answer. With no such test, there's nowhere to count
+// from.
+internal spec fn is_previous(previous: Outcome?, answer: Answer, view: View) -> Bool {
+  if previous is some(outcome) { outcome.gives(answer, view) } else { answer == :nowhere }
 }
 
 // Where the test passes, which is what the claims say that `check` returns.

@@ -1,6 +1,6 @@
 // Says how to recognize one type, and how far some data bears that out.
 
-import ./byte_test { Test, answer_lasts, answer_moves_on }
+import ./byte_test { Test, answer_lasts, answer_moves_on, is_previous }
 import ./view { Answer, Need, Outcome, Range, View }
 
 pub data Signature {
@@ -67,17 +67,18 @@ internal fn Signature.evidence(self, view: View, alternative: Size) -> Evidence 
   proved require @first_pass(view) == alternative
   claim @is_shown_by(result, view)
 
-  var ranges = List<Range>(), outcome = Outcome.failed
+  var ranges = List<Range>(), previous: Outcome? = none
   for done, byte_test in @any_of[alternative] {
-    invariant outcome.gives(answer_of(@any_of[alternative], done - 1, view), view)
+    invariant is_previous(previous, answer_of(@any_of[alternative], done - 1, view), view)
     invariant ranges.size == done and every index, range in ranges {
       answer_of(@any_of[alternative], index, view) == :at(range.at)
         and range.size == @any_of[alternative][index].byte_count()
     }
 
-    outcome = byte_test.check(view, outcome)
+    outcome = byte_test.check(view, previous)
     :passed(at) = outcome else panic("evidence was wanted of a test that didn't pass")
     ranges.push(Range { at, size: byte_test.size() })
+    previous = outcome
   }
 
   Evidence { name: @name, alternative, ranges }
@@ -95,9 +96,9 @@ fn check_all(tests: [Test], view: View) -> Progress {
     }
   }
 
-  var need: Need? = none, outcome = Outcome.failed
+  var need: Need? = none, previous: Outcome? = none
   for done, byte_test in tests {
-    invariant outcome.gives(answer_of(tests, done - 1, view), view)
+    invariant is_previous(previous, answer_of(tests, done - 1, view), view)
 
     // The request comes from one of the tests so far.
     invariant if need is some(first) {
@@ -111,12 +112,14 @@ fn check_all(tests: [Test], view: View) -> Progress {
       }
     }
 
-    outcome = byte_test.check(view, outcome)
+    outcome = byte_test.check(view, previous)
     match outcome {
       :passed(_) => {}
       :failed => return :failed
       :needs(next) => need = earlier(need, next)
     }
+
+    previous = outcome
   }
 
   if need is some(first) { :needs(first) } else { :passed }
