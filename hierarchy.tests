@@ -1,14 +1,12 @@
-fn named(name: Str, take parent: Text? = none, priority: Int = 0) -> Signature {
-  Signature { name, any_of: [[]], parent, priority }
-}
+import ./tests/helpers { matching }
 
 test "subtypes may be listed before their parents" {
   entries = arrange([
-    named("svg", "xml", 3),
-    named("epub", "zip"),
-    named("xml", "text", -2),
-    named("zip"),
-    named("text", none, 1),
+    matching("svg", 3, "xml"),
+    matching("epub", parent: "zip"),
+    matching("xml", -2, "text"),
+    matching("zip"),
+    matching("text", 1),
   ])
 
   expect entries.map(entry => entry.signature.name) == ["zip", "text", "epub", "xml", "svg"]
@@ -17,18 +15,22 @@ test "subtypes may be listed before their parents" {
 }
 
 expect arrange([]).is_empty()
-expect arrange([named("a"), named("a")]) fails :duplicate_name("a")
+expect arrange([matching("a"), matching("a")]) fails :duplicate_name("a")
 expect arrange([Signature { name: "a", any_of: [] }]) fails :no_alternatives("a")
-expect arrange([named("a", "b"), named("b", "c")]) fails :unknown_parent("b")
-expect arrange([named("a", "a")]) fails :parent_cycle("a")
+expect arrange([matching("a", parent: "b"), matching("b", parent: "c")]) fails :unknown_parent("b")
+expect arrange([matching("a", parent: "a")]) fails :parent_cycle("a")
 
 test "a cycle is blamed on a type that's in it" {
-  expect arrange([named("a", "b"), named("b", "c"), named("c", "c")]) fails :parent_cycle("c")
+  expect arrange([
+    matching("a", parent: "b"),
+    matching("b", parent: "c"),
+    matching("c", parent: "c"),
+  ]) fails :parent_cycle("c")
 }
 
 test "a cycle is refused even if it takes in the whole table, and a line that long isn't" {
   size = each(1, 2, 30)
-  var chain = List.filled_by(size, index => named("{index}", "{(index + 1) % size}"))
+  var chain = List.filled_by(size, index => matching("{index}", parent: "{(index + 1) % size}"))
   expect arrange(chain) fails :parent_cycle(_)
   chain[size - 1].parent = none
   expect arrange(chain).last()?.rank.size == size
@@ -37,7 +39,10 @@ test "a cycle is refused even if it takes in the whole table, and a line that lo
 // A sort may treat short lists differently, and so be stable only for them.
 test "types of one depth keep their order, however many there are" {
   size = each(3, 21, 100, 1000)
-  listed = List.filled_by(size, index => named("{index}", if index % 3 == 0 { "1" } else { none }))
+  listed = List.filled_by(
+    size,
+    index => matching("{index}", parent: if index % 3 == 0 { "1" } else { none }),
+  )
   roots = listed.filter(signature => signature.parent is none)
   subtypes = listed.filter(signature => signature.parent is not none)
   expect arrange(listed).map(entry => entry.signature.name)
@@ -68,7 +73,7 @@ test "each table of four types is accepted, or else blamed on a type that's at f
   // A parent of 4 isn't in the table, and 5 stands for no parent.
   parents = [each(0..6), each(0..6), each(0..6), each(0..6)]
   signatures = List.filled_by(4, index => {
-    named("{index}", if parents[index] == 5 { none } else { "{parents[index]}" })
+    matching("{index}", parent: if parents[index] == 5 { none } else { "{parents[index]}" })
   })
 
   orphans = signatures.filter(one => one.parent == "4")

@@ -1,3 +1,5 @@
+import ./tests/helpers { matching }
+
 fn formats() -> Sniffer {
   Sniffer([
     Signature { name: "epub", parent: "zip", any_of: [[Test("epub", at: 8)]] },
@@ -69,10 +71,6 @@ test "a search's match doesn't count until the places before it are ruled out" {
   seen.add(0, ".".repeat(100))
   expect sniffer.sniff(seen) is :final(some(best))
     and best.evidence[0].ranges == [Range { at: 100, size: 5 }]
-}
-
-fn matching(name: Str, priority: Int, take parent: Text? = none) -> Signature {
-  Signature { name, any_of: [[]], priority, parent }
 }
 
 fn winner(signatures: [Signature]) -> Text? { Sniffer(signatures).identify("")?.name }

@@ -1,7 +1,7 @@
 // Examples of tests that pass if some bytes aren't there.
 
 import sniff { Pointer, Range, Sample, Signature, Sniffer, Test }
-import ./trailers { needs, of_size, places, with_tests }
+import ./helpers { key, needs, of_size, places, with_tests }
 
 fn text() -> Sniffer { with_tests([Test("\0", window: 8).absent()]) }
 
@@ -49,8 +49,6 @@ test "it may count from the end, and then waits for the size" {
   seen.set_size(23)
   expect sniffer.sniff(seen) == :needs(Range { at: 7, size: 16 }, pdf)
 }
-
-fn key() -> Test { Test("KEY", window: 100) }
 
 test "it may count from a match, and the next test may count from it" {
   no_equals = Test.from_previous("=", at: 3).absent()

@@ -1,9 +1,7 @@
 // Examples of tests that count from the previous test's match.
 
 import sniff { Pointer, Sample, Signature, Sniffer, Test }
-import ./trailers { needs, places, with_tests }
-
-fn key() -> Test { Test("KEY", window: 100) }
+import ./helpers { key, needs, places, with_tests }
 
 test "a test counts from where the previous match begins, and tries no other" {
   sniffer = with_tests([key(), Test.from_previous("=", at: 3)])

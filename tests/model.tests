@@ -4,7 +4,7 @@
 import random { Rng }
 import sniff { Basis, Evidence, Match, Pointer, Range, Sample, Sniffer, Verdict }
 import ./worlds {
-  Origin, PlainTest, PlainType, build, random_bytes, random_file, random_table, signatures_of,
+  Origin, PlainTest, PlainType, build, in_many_worlds, random_bytes, reveal_some, signatures_of,
 }
 
 fn target(pointer: Pointer, at: Int, file: [u8]) -> Int? {
@@ -103,17 +103,6 @@ fn model(types: [PlainType], file: [u8], extension: Int) -> Match? {
   }
 }
 
-// Runs a check on many tables and files, with a file name's extension for each.
-pub fn in_many_worlds<E>(seed: u32, check: fn([PlainType], [u8], Int, edit Rng) fails E) fails E {
-  var rng = random.new(seed)
-  for _ in 0..40 {
-    types = random_table(edit rng)
-    file = random_file(edit rng)
-    extension = rng.below(4)
-    check(types, file, extension, edit rng)
-  }
-}
-
 test "complete data gets the model's answer" (seed: u32) {
   in_many_worlds(seed, (types, file, extension, edit _) => {
     expect build(types).identify(file, "a.{extension}") == model(types, file, extension)
@@ -136,14 +125,6 @@ fn completion(seen: Sample, edit rng: Rng) -> List<u8> {
   var file = random_bytes(edit rng, size)
   for at, edit byte in file { byte = seen.get(at) else byte }
   file
-}
-
-// Tells a sample about a few bytes anywhere in the file, or a read past its end, or its size.
-pub fn reveal_some(edit seen: Sample, file: [u8], edit rng: Rng) {
-  if rng.chance(0.1) { return seen.set_size(file.size) }
-  at = rng.below(file.size + 3)
-  if at >= file.size { return seen.end_at(at) }
-  seen.add(at, file[at..].first_items(rng.between(1, 3)))
 }
 
 test "a final verdict holds for any file that fits, and stays as bytes arrive" (seed: u32) {

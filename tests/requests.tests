@@ -3,9 +3,9 @@
 
 import random
 import sniff { Pointer, Range, Sample, Test }
-import ./model { best_of, in_many_worlds, reveal_some }
-import ./trailers { of_size, with_tests }
-import ./worlds { PlainTest, PlainType, build }
+import ./helpers { of_size, with_tests }
+import ./model { best_of }
+import ./worlds { PlainTest, PlainType, build, in_many_worlds, reveal_some }
 
 // What a test, a signature or a type comes to so far. It's ruled out if it has none of these.
 data Standing {

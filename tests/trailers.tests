@@ -1,24 +1,7 @@
 // Examples of tests that count from the end of the data.
 
-import sniff { Match, Pointer, Range, Sample, Signature, Sniffer, Test, Verdict }
-
-pub fn with_tests(take tests: List<Test>) -> Sniffer {
-  Sniffer([Signature { name: "only", any_of: [tests] }])
-}
-
-// Where each test of the reported type found its bytes, as an offset and a size.
-pub fn places(best: Match?) -> List<(Size, Size)>? {
-  step = try (try best).evidence.last()
-  step.ranges.map(range => (range.at, range.size))
-}
-
-pub fn needs(size: Size, at: Size) -> Verdict { :needs(Range { at, size }, none) }
-
-pub fn of_size(size: Size) -> Sample {
-  var seen = Sample()
-  seen.set_size(size)
-  seen
-}
+import sniff { Pointer, Sample, Signature, Sniffer, Test }
+import ./helpers { needs, of_size, places, with_tests }
 
 fn tag() -> Signature {
   Signature { name: "tag", any_of: [[Test.from_end("TAG", at: 128)]] }

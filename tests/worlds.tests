@@ -2,7 +2,7 @@
 // that stay inside the file are all common.
 
 import random { Rng }
-import sniff { Format, Pointer, Signature, Sniffer, Test }
+import sniff { Format, Pointer, Sample, Signature, Sniffer, Test }
 
 pub type Origin = start | end | previous
 
@@ -20,7 +20,26 @@ pub data PlainTest {
 // A type's name is its position in the table. Its only hint is "*." and its extension.
 pub data PlainType { parent: Size?, priority: Int, extension: Int, any_of: List<List<PlainTest>> }
 
-pub fn random_file(edit rng: Rng) -> List<u8> {
+// Runs a check on many tables and files, with a file name's extension for each.
+pub fn in_many_worlds<E>(seed: u32, check: fn([PlainType], [u8], Int, edit Rng) fails E) fails E {
+  var rng = random.new(seed)
+  for _ in 0..40 {
+    types = random_table(edit rng)
+    file = random_file(edit rng)
+    extension = rng.below(4)
+    check(types, file, extension, edit rng)
+  }
+}
+
+// Tells a sample about a few bytes anywhere in the file, or a read past its end, or its size.
+pub fn reveal_some(edit seen: Sample, file: [u8], edit rng: Rng) {
+  if rng.chance(0.1) { return seen.set_size(file.size) }
+  at = rng.below(file.size + 3)
+  if at >= file.size { return seen.end_at(at) }
+  seen.add(at, file[at..].first_items(rng.between(1, 3)))
+}
+
+fn random_file(edit rng: Rng) -> List<u8> {
   size = rng.below(14)
   random_bytes(edit rng, size)
 }
@@ -29,7 +48,7 @@ pub fn random_bytes(edit rng: Rng, size: Size) -> List<u8> {
   List.filled_by(size, _ => u8(if rng.chance(0.03) { 255 } else { max(0, rng.below(5) - 1) }))
 }
 
-pub fn random_table(edit rng: Rng) -> List<PlainType> {
+fn random_table(edit rng: Rng) -> List<PlainType> {
   // A few tables are long, since a sort may handle those in another way.
   size = if rng.chance(0.1) { rng.between(21, 40) } else { rng.between(1, 8) }
 
