@@ -145,16 +145,27 @@ fn family(types: [PlainType], index: Size) -> List<Int> {
   members
 }
 
-// Returns the best of the types that have matched, and all that's wanted by each type that would
-// be among the best if it matched too.
-fn model(types: [PlainType], seen: Sample) -> (List<Int>, List<Range>, Bool) {
+// What a whole table comes to so far.
+data Outlook {
+  // The best of the types that have matched.
+  best: List<Int>,
+
+  // All that's wanted by each type that would be among the best if it matched too.
+  wanted: List<Range>,
+  wants_size: Bool,
+}
+
+fn model(types: [PlainType], seen: Sample) -> Outlook {
   indexes = numbers(0, types.size)
   own = types.map(plain => signature_standing(plain, seen))
   standings = indexes.map(index => all_of(family(types, index).map(member => own[member])))
   matches = indexes.filter(index => standings[index].has_passed)
   hopeful = indexes.filter(index => best_of(types, matches + family(types, index)).has(index))
-  wanted = hopeful.flat_map(index => standings[index].wanted)
-  (best_of(types, matches), wanted, hopeful.any(index => standings[index].wants_size))
+  Outlook {
+    best: best_of(types, matches),
+    wanted: hopeful.flat_map(index => standings[index].wanted),
+    wants_size: hopeful.any(index => standings[index].wants_size),
+  }
 }
 
 test "the lowest range that could matter is asked for, and the largest one there" (seed: u32) {
@@ -162,7 +173,7 @@ test "the lowest range that could matter is asked for, and the largest one there
     sniffer = build(types)
     var seen = Sample()
     for _ in 0..8 {
-      (best, wanted, wants_size) = model(types, seen)
+      Outlook { best, wanted, wants_size } = model(types, seen)
       so_far = match sniffer.sniff(seen) {
         :final(found) => {
           expect wanted.is_empty() and not wants_size
