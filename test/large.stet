@@ -13,6 +13,19 @@ fn timed<E>(case: Str, is_right: fn() -> Bool fails E) fails E | WrongAnswer {
   Console.print("{case}: {Clock.monotonic() - start}")
 }
 
+// Gives all that the data has of each range that's asked for, and returns how many there were.
+fn read_as_asked(sniffer: Sniffer, edit seen: Sample, data: [u8]) -> Int {
+  var requests = 0
+  while sniffer.sniff(seen) is :needs(range, _) {
+    if range.at + range.size > seen.end { panic("a request goes past the known end") }
+    chunk = data[range.at..].first_items(range.size)
+    if chunk.is_empty() { seen.end_at(range.at) } else { seen.add(range.at, chunk) }
+    requests += 1
+  }
+
+  requests
+}
+
 fn searcher(mask: [u8]) -> Sniffer {
   Sniffer([Signature { name: "end", any_of: [[Test("END!", mask: mask, window: 1 << 50)]] }])
 }
@@ -35,10 +48,7 @@ fn large_data() {
   timed("64 MB, read as it's asked for", () => {
     sniffer = searcher("")
     var seen = Sample()
-    while sniffer.sniff(seen) is :needs(range, _) {
-      seen.add(range.at, data[range.at..].first_items(range.size))
-    }
-
+    _ = read_as_asked(sniffer, edit seen, data)
     is_found_last(sniffer, seen)
   })
 
@@ -83,10 +93,7 @@ fn large_data_from_the_end() {
     sniffer = back_searcher("TOP!")
     var seen = Sample()
     seen.set_size(data_size)
-    while sniffer.sniff(seen) is :needs(range, _) {
-      seen.add(range.at, data[range.at..range.at + range.size])
-    }
-
+    _ = read_as_asked(sniffer, edit seen, data)
     is_found_first(sniffer, seen)
   })
 
@@ -110,15 +117,10 @@ fn large_data_from_the_end() {
 
 // Searches all of the data, of which every other block is held, and gives all of each range.
 fn finishes_download(data: [u8], block: Size, sniffer: Sniffer) -> Bool {
-  var seen = Sample(), requests = 0
+  var seen = Sample()
   seen.set_size(data.size)
   for index in 0..data.size / block by 2 { seen.add(index * block, data[index * block..][..block]) }
-  while sniffer.sniff(seen) is :needs(range, _) {
-    seen.add(range.at, data[range.at..range.at + range.size])
-    requests += 1
-  }
-
-  requests == 11 and sniffer.sniff(seen) == :final(none)
+  read_as_asked(sniffer, edit seen, data) == 11 and sniffer.sniff(seen) == :final(none)
 }
 
 fn half_finished_downloads() {
@@ -141,11 +143,7 @@ fn large_absence() {
 
   timed("no zero in 64 MB, read as it's asked for", () => {
     var seen = Sample()
-    while sniffer.sniff(seen) is :needs(range, _) {
-      chunk = data[range.at..].first_items(range.size)
-      if chunk.is_empty() { seen.end_at(range.at) } else { seen.add(range.at, chunk) }
-    }
-
+    _ = read_as_asked(sniffer, edit seen, data)
     is_found_first(sniffer, seen)
   })
 }
