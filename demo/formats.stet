@@ -1,12 +1,14 @@
-// A small table of real formats, which uses every feature of a signature.
+// A small table of real formats. It shows most features of a signature, but none of its pointers
+// needs `scale`, `add` or `is_relative`.
 
-import sniff { Pointer, Signature, Sniffer, Test }
+import sniff { Format, Pointer, Signature, Sniffer, Test }
 
 const zip = "application/zip"
 const office = "application/vnd.openxmlformats-officedocument"
 const dos = "application/x-dosexec"
 const elf = "application/x-elf"
 const ole = "application/x-ole-storage"
+const ole_header: [u8] = "\xd0\xcf\x11\xe0\xa1\xb1\x1a\xe1"
 
 pub fn sniffer() -> Sniffer {
   early_zero = Test("\0", window: 1024)
@@ -77,32 +79,53 @@ pub fn sniffer() -> Sniffer {
 
 // A subtype for each ZIP whose directory lists a member.
 fn zip_with(member: Str, name: Str, hint: Str) -> Signature {
+  Signature {
+    name,
+    parent: zip,
+    any_of: [ordinary_lists(member), zip64_lists(member)],
+    hints: [hint],
+  }
+}
+
+// An ordinary ZIP's last record points to the directory.
+fn ordinary_lists(member: Str) -> List<Test> {
+  [
+    last_record(),
+    zip64_mark().absent(),
+
+    // That test's match is where the mark would have been, which is just where the pointer is.
+    directory_lists(member, pointer_at: 0, format: :le32),
+  ]
+}
+
+// In ZIP64 form, a locator just before the last record points to ZIP64's end record, and that
+// points to the directory.
+fn zip64_lists(member: Str) -> List<Test> {
+  locator_size = 20
+  [
+    last_record(),
+    zip64_mark(),
+
+    // This counts back from the mark to the start of the last record, and then over the locator.
+    Test.from_previous("PK\x06\x07", at: -mark_at - locator_size),
+    Test.from_previous("PK\x06\x06", at: 8, via: [Pointer { format: :le64 }]),
+    directory_lists(member, pointer_at: 48, format: :le64),
+  ]
+}
+
+// The last record has 22 bytes and a comment of up to 65,535.
+fn last_record() -> Test { Test.from_end("PK\x05\x06", at: 65_557, window: 65_557) }
+
+// This far into the last record is a pointer to the directory, or else a mark for ZIP64 form.
+const mark_at = 16
+
+fn zip64_mark() -> Test { Test.from_previous("\xff\xff\xff\xff", at: mark_at) }
+
+// Follows a pointer to the directory, and searches from there for a member's entry. `pointer_at`
+// counts from the previous test's match.
+fn directory_lists(member: Str, pointer_at: Int, format: Format) -> Test {
   // An entry has its name's size at 28, and its name at 46. Testing both rules out a longer path.
   entry = concat(["PK\x01\x02", [0; 24], u16(member.size).le_bytes(), [0; 16], member])
   mask = concat([[0xff; 4], [0; 24], [0xff; 2], [0; 16], List.filled(member.size, u8(0xff))])
-
-  // The last record has 22 bytes and a comment of up to 65,535. At 16 it has the directory's
-  // offset, or else a mark that leaves that to ZIP64.
-  last_record = Test.from_end("PK\x05\x06", at: 65_557, window: 65_557)
-  zip64_mark = Test.from_previous("\xff\xff\xff\xff", at: 16)
-  ordinary = [
-    last_record,
-    zip64_mark.absent(),
-    Test.from_previous(entry, at: 0, mask: mask, window: 1 << 56, via: [Pointer { format: :le32 }]),
-  ]
-
-  // ZIP64's locator is the 20 bytes before the last record. It leads to ZIP64's end record, which
-  // has the directory's offset at 48.
-  offset = Pointer { format: :le64 }
-  zip64 = [
-    last_record,
-    zip64_mark,
-    Test.from_previous("PK\x06\x07", at: -16 - 20),
-    Test.from_previous("PK\x06\x06", at: 8, via: [offset]),
-    Test.from_previous(entry, at: 48, mask: mask, window: 1 << 56, via: [offset]),
-  ]
-
-  Signature { name, parent: zip, any_of: [ordinary, zip64], hints: [hint] }
+  Test.from_previous(entry, at: pointer_at, mask: mask, window: 1 << 56, via: [Pointer { format }])
 }
-
-const ole_header: [u8] = "\xd0\xcf\x11\xe0\xa1\xb1\x1a\xe1"
