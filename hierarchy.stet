@@ -227,14 +227,3 @@ pub spec fn line(entries: [Entry], index: Int) -> [Int] {
     [index]
   }
 }
-
-// The ancestors of a type's ancestor are its own too.
-pub proof fn ancestors_share_line(entries: [Entry], index: Int, member: Int) {
-  require line(entries, index).has(member)
-  decreases max(0, index)
-  claim line(entries, member).is_prefix_of(line(entries, index))
-
-  if member != index and entries.get(index)?.parent is some(parent) and parent < index {
-    ancestors_share_line(entries, parent, member)
-  }
-}

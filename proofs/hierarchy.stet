@@ -1,4 +1,4 @@
-// Lemmas about how far each type is from its root.
+// Lemmas about each type's line of ancestors, and how long it is.
 
 part of hierarchy
 
@@ -29,4 +29,15 @@ proof fn depth_follows_parent(
   require are_well_formed(signatures), signatures.has(parent), child.parent == parent.name
   require has_depth(parent, count, signatures)
   claim has_depth(child, count + 1, signatures)
+}
+
+// The ancestors of a type's ancestor are its own too.
+pub proof fn ancestors_share_line(entries: [Entry], index: Int, member: Int) {
+  require line(entries, index).has(member)
+  decreases max(0, index)
+  claim line(entries, member).is_prefix_of(line(entries, index))
+
+  if member != index and entries.get(index)?.parent is some(parent) and parent < index {
+    ancestors_share_line(entries, parent, member)
+  }
 }
