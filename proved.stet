@@ -1,37 +1,17 @@
 // The laws that take several calls to state. Each function makes the real calls, and is proved to
 // return true for all arguments. The package's users can't import this file.
 
+part proofs/proved
+
 import ./pattern { Pattern, backward_search_doubles, search_doubles }
 import ./sniff { Sample, Signature, Sniffer }
 import ./view { View }
-
-// Every way in which a caller can change a sample.
-pub type Arrival = add(Size, List<u8>) | push(List<u8>) | end_at(Size) | set_size(Size) | finish
-
-fn apply(edit seen: Sample, arrival: Arrival) {
-  claim View.partial(seen).extends(:partial(old seen))
-
-  match arrival {
-    :add(at, bytes) => seen.add(at, bytes)
-    :push(bytes) => seen.push(bytes)
-    :end_at(end) => seen.end_at(end)
-    :set_size(size) => seen.set_size(size)
-    :finish => seen.finish()
-  }
-}
 
 // A known size never changes, whatever arrives later, and whether or not the sample accepts it.
 pub fn known_size_lasts(before: Sample, arrivals: [Arrival]) -> Bool {
   claim result
 
-  var after = copy before
-  for arrival in arrivals {
-    // Keeping a known size is part of what it means to extend a view.
-    invariant View.partial(after).extends(:partial(before))
-
-    apply(edit after, arrival) catch _ {}
-  }
-
+  after = with_arrivals(before, arrivals)
   before.size() is none or after.size() == before.size()
 }
 
@@ -66,14 +46,7 @@ pub fn final_verdict_lasts(
 ) -> Bool {
   claim result
 
-  var after = copy before
-  for arrival in arrivals {
-    // A sample only ever learns more, which is all that the lemma below needs.
-    invariant View.partial(after).extends(:partial(before))
-
-    apply(edit after, arrival) catch _ {}
-  }
-
+  after = with_arrivals(before, arrivals)
   first = sniffer.sniff(before, name)
   second = sniffer.sniff(after, name)
   proof sniff.verdict_lasts(sniffer, :partial(before), :partial(after), name, first, second)
@@ -118,11 +91,7 @@ pub fn requests_move_forward(
   claim result
 
   sniffer = Sniffer(signatures) catch _ { return true }
-  var after = copy before
-  for arrival in arrivals {
-    apply(edit after, arrival) catch _ {}
-  }
-
+  after = with_arrivals(before, arrivals)
   :needs(first, _) = sniffer.sniff(before, name) else return true
   :needs(second, _) = sniffer.sniff(after, name) else return true
   proof sniff.request_moves_on(
@@ -179,27 +148,6 @@ pub fn reading_finds_the_answer(
   }
 }
 
-spec fn unseen_count(seen: Sample, size: Int) -> Int {
-  decreases max(0, size)
-  claim result >= 0
-
-  if size <= 0 { return 0 }
-  unseen_count(seen, size - 1) + if seen.byte(size - 1) is none { 1 } else { 0 }
-}
-
-proof fn fewer_are_unseen(before: Sample, after: Sample, at: Int, size: Int) {
-  require every offset in 0..size {
-    before.byte(offset) is none or after.byte(offset) is not none
-  }
-
-  require before.byte(at) is none, after.byte(at) is not none
-  decreases max(0, size)
-  claim unseen_count(after, size) + (if 0 <= at < size { 1 } else { 0 })
-    <= unseen_count(before, size)
-
-  if size > 0 { fewer_are_unseen(before, after, at, size - 1) }
-}
-
 // A search that's given all that the file has of each range makes at most one request for the first
 // 64 KB of its window, and one more for each doubling of that, whatever gaps the sample had. As in
 // a test, one that goes backward knows the size.
@@ -252,26 +200,6 @@ pub fn search_needs_few_requests(
   }
 }
 
-// How large a window this many requests have to be enough for.
-spec fn reach(count: Int) -> Int {
-  decreases max(0, count)
-  claim result >= 0
-
-  if count <= 0 { 0 } else { max(65_536, 2 * reach(count - 1)) }
-}
-
-// How much of its window a search has been through, if it isn't settled.
-spec fn depth(pattern: Pattern, from: Int, to: Int, is_backward: Bool, seen: Sample) -> Int? {
-  end = min(to, seen.end)
-  if is_backward {
-    :open(at, size) = pattern.last_place(:partial(seen), from, end) else return none
-    end - (at + size)
-  } else {
-    :open(at, _) = pattern.first_place(:partial(seen), from, end) else return none
-    at - from
-  }
-}
-
 // Under another name, data can only be reported as a type that it had tied with.
 pub fn name_only_settles_ties(sniffer: Sniffer, file: [u8], name: [u8], other_name: [u8]) -> Bool {
   claim result
@@ -302,4 +230,42 @@ pub fn ties_follow_the_listing(
 
   proof sniff.ties_are_listed(sniffer, signatures, best, :partial(seen), name)
   proof_only(sniff.are_listed_in_order(best, signatures, name))
+}
+
+// The laws are written in terms of these definitions.
+
+// Every way in which a caller can change a sample.
+pub type Arrival = add(Size, List<u8>) | push(List<u8>) | end_at(Size) | set_size(Size) | finish
+
+fn apply(edit seen: Sample, arrival: Arrival) {
+  claim View.partial(seen).extends(:partial(old seen))
+
+  match arrival {
+    :add(at, bytes) => seen.add(at, bytes)
+    :push(bytes) => seen.push(bytes)
+    :end_at(end) => seen.end_at(end)
+    :set_size(size) => seen.set_size(size)
+    :finish => seen.finish()
+  }
+}
+
+// Returns what a sample becomes once it has been told these things, and has refused any that
+// contradict it.
+fn with_arrivals(start: Sample, arrivals: [Arrival]) -> Sample {
+  claim View.partial(result).extends(:partial(start))
+
+  var seen = copy start
+  for arrival in arrivals {
+    apply(edit seen, arrival) catch _ {}
+  }
+
+  seen
+}
+
+// How large a window this many requests have to be enough for.
+spec fn reach(count: Int) -> Int {
+  decreases max(0, count)
+  claim result >= 0
+
+  if count <= 0 { 0 } else { max(65_536, 2 * reach(count - 1)) }
 }
