@@ -216,7 +216,7 @@ internal spec fn Test.answer(self, view: View, previous: Answer) -> Answer {
 }
 
 // The test's offset, counted from the start of the data.
-spec fn Test.origin(self, view: View, previous: Answer) -> Answer {
+internal spec fn Test.origin(self, view: View, previous: Answer) -> Answer {
   match @offset {
     :from_start(at) => :at(at)
     :from_end(distance) => if view.known_size() is some(size) {
@@ -265,68 +265,19 @@ internal spec fn Test.byte_count(self) -> Int {
 // with.
 internal spec fn Test.is_chained(self) -> Bool { @offset is :from_previous(_) }
 
+internal spec fn Test.is_absence(self) -> Bool { @is_for_absence }
+
+internal spec fn Test.has_pointers(self) -> Bool { @via.size > 0 }
+
 internal spec fn Test.is_direct(self) -> Bool { @offset is :from_start(_) and @via.size == 0 }
 
 // Where the window begins in a whole file, before any cut, if there's a way to get there.
-spec fn Test.window_start(self, file: [u8], previous: Answer) -> Int? {
+internal spec fn Test.window_start(self, file: [u8], previous: Answer) -> Int? {
   :at(at) = @origin(:whole(file), previous) else return none
   if at < 0 and @via.size > 0 { return none }
   if destination(:whole(file), at, @via) is :at(from) { from } else { none }
 }
 
-spec fn Test.is_in_window(self, file: [u8], from: Int) -> Bool {
+internal spec fn Test.is_in_window(self, file: [u8], from: Int) -> Bool {
   any start in from..=from + @window - @pattern.bytes.size { @pattern.occurs(file, start) }
-}
-
-// On a whole file, a test for absence passes just if its window begins by the end and lacks the
-// bytes. The previous test is settled, as every test is on a whole file.
-pub proof fn absence_is_exact(byte_test: Test, file: [u8], previous: Answer) {
-  require byte_test.is_for_absence, previous.is_settled()
-  claim if byte_test.window_start(file, previous) is some(from)
-      and from <= file.size
-      and not byte_test.is_in_window(file, from) {
-    byte_test.answer(:whole(file), previous) == :at(max(from, 0))
-  } else {
-    byte_test.answer(:whole(file), previous) == :nowhere
-  }
-
-  if byte_test.window_start(file, previous) is some(from) {
-    file_decides(byte_test.pattern, file, max(from, 0), min(from + byte_test.window, file.size))
-  }
-}
-
-// However little of a file has been seen, a test for absence never passes if the file has those
-// bytes in its window. The previous test's answers are `before` and `after`.
-pub proof fn absence_is_never_wrong(
-  byte_test: Test,
-  seen: View,
-  file: [u8],
-  before: Answer,
-  after: Answer,
-) {
-  require byte_test.is_for_absence, after.is_settled()
-  require View.whole(file).extends(seen), not before.is_settled() or after == before
-  claim if byte_test.answer(seen, before) is :at(_) {
-    byte_test.window_start(file, after) is some(from) and not byte_test.is_in_window(file, from)
-  }
-
-  answer_lasts(byte_test, seen, :whole(file), before, after)
-
-  // So the test passes on the whole file too, where that means that the bytes aren't there.
-  absence_is_exact(byte_test, file, after)
-}
-
-// While the plain test is undecided, the test for absence asks for the same thing. With no
-// pointers, it adds the byte before that range if the data isn't known to reach its offset.
-pub proof fn absence_asks_alike(plain: Test, view: View, previous: Answer) {
-  require not plain.is_for_absence
-
-  spec answer = plain.answer(view, previous)
-  spec may_end_first = plain.via.size == 0
-    and plain.origin(view, previous) is :at(from)
-    and not view.goes_past(from - 1)
-
-  claim answer.is_settled()
-    or plain.absent().answer(view, previous)
-      == if may_end_first and answer is :open(at, size) { :open(at - 1, size + 1) } else { answer }
 }

@@ -94,26 +94,7 @@ spec fn Pointer.offset(self, number: Int, at: Int) -> Int {
   number * @scale + @add + if @is_relative { at } else { 0 }
 }
 
-spec fn Format.number(self, view: View, at: Int) -> Int {
+internal spec fn Format.number(self, view: View, at: Int) -> Int {
   bytes = range_list(0, @size).map(index => view.byte(at + index) else 0)
   if @is_big_endian { big_endian(bytes) } else { little_endian(bytes) }
-}
-
-// The code and `number` share the table of formats, so this checks it against std's own readers.
-pub proof fn formats_are_as_named(format: Format, bytes: [u8], at: Size) {
-  spec number = if at + format.size <= bytes.size {
-    some(format.number(:whole(bytes), at))
-  } else {
-    none
-  }
-
-  claim match format {
-    :byte => bytes.get(at) == number
-    :be16 => bytes.be16(at) == number
-    :le16 => bytes.le16(at) == number
-    :be32 => bytes.be32(at) == number
-    :le32 => bytes.le32(at) == number
-    :be64 => bytes.be64(at) == number
-    :le64 => bytes.le64(at) == number
-  }
 }

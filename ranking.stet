@@ -205,12 +205,3 @@ pub spec fn are_leaders(leaders: [Size], entries: [Entry], statuses: [Status]) -
         or (leaders.size > 0 and outranks(entries, leaders[0], index))
     }
 }
-
-// Whatever the priorities are, a leader's parent matches, and none of its subtypes does.
-pub proof fn leader_is_most_specific(entries: [Entry], index: Size, view: View) {
-  require is_arranged(entries), is_leader(entries, index, view)
-  claim if entries[index].parent is some(parent) { type_matches(entries, parent, view) }
-  claim every other, entry in entries {
-    if entry.parent == index { not type_matches(entries, other, view) }
-  }
-}

@@ -51,3 +51,14 @@ pub proof fn answer_moves_on(
     prove byte_test.answer(earlier, before).asks_for(:bytes(Range { at, size }))
   }
 }
+
+// On a whole file, a test's search finds a place just if the bytes are in its window.
+pub proof fn window_decides(byte_test: Test, file: [u8], from: Int) {
+  claim if byte_test.is_in_window(file, from) {
+    byte_test.place(:whole(file), from) is :at(_)
+  } else {
+    byte_test.place(:whole(file), from) == :nowhere
+  }
+
+  file_decides(byte_test.pattern, file, max(from, 0), min(from + byte_test.window, file.size))
+}

@@ -1,4 +1,4 @@
-// The lemmas behind the laws in proved.stet.
+// Lemmas about verdicts and matches, for the laws in proved.stet.
 
 part of sniff
 
