@@ -86,8 +86,6 @@ pub fn View.run_before(self, end: Size) -> [u8] {
 
 // Returns the first offset in `from..to` whose byte hasn't been seen.
 pub fn View.first_gap(self, from: Size, to: Size) -> Size? {
-  claim if result is some(gap) { from <= gap < to and @byte(gap) is none }
-  claim (result is none) == @has_all(from, to)
   claim result == @first_unseen(from, to)
 
   for at in from..to {

@@ -10,11 +10,7 @@ pub proof fn search_lasts(pattern: Pattern, earlier: View, later: View, from: In
 
   claim before is :open(_, _) or pattern.first_place(later, from, min(to, later.end())) == before
 
-  prove every start: Int {
-    if pattern.is_ruled_out(earlier, start) { pattern.is_ruled_out(later, start) }
-  }
-
-  if before is :at(at) { place_lasts(pattern, earlier, later, at) }
+  places_last(pattern, earlier, later)
 }
 
 // While it isn't settled, they only move its request forward.
@@ -77,9 +73,7 @@ pub proof fn backward_search_doubles(
     to - (next + next_size) >= max(65_536, 2 * (to - (at + size)))
   }
 
-  prove every start: Int {
-    if pattern.is_ruled_out(earlier, start) { pattern.is_ruled_out(later, start) }
-  }
+  places_last(pattern, earlier, later)
 }
 
 // In either direction, a search of a whole file finds a place just if the bytes are in its window.
@@ -98,11 +92,17 @@ pub proof fn file_decides(pattern: Pattern, file: [u8], from: Int, to: Int) {
   run_decides(pattern, :whole(file), 0, file)
 }
 
-proof fn place_lasts(pattern: Pattern, earlier: View, later: View, start: Int) {
+// A place that's ruled out stays so, and so does one that matches.
+proof fn places_last(pattern: Pattern, earlier: View, later: View) {
   require later.extends(earlier)
-  claim if pattern.is_ruled_out(earlier, start) { pattern.is_ruled_out(later, start) }
-  claim if pattern.is_at(earlier, start) {
-    pattern.is_at(later, start) and not pattern.is_ruled_out(later, start)
+  claim every start: Int {
+    if pattern.is_ruled_out(earlier, start) { pattern.is_ruled_out(later, start) }
+  }
+
+  claim every start: Int {
+    if pattern.is_at(earlier, start) {
+      pattern.is_at(later, start) and not pattern.is_ruled_out(later, start)
+    }
   }
 }
 

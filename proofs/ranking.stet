@@ -31,9 +31,7 @@ pub proof fn decision_lasts(entries: [Entry], before: View, after: View) {
     is_leader(entries, index, after) == is_leader(entries, index, before)
   }
 
-  prove every index in 0..entries.size { type_lasts(entries, index, before, after) } by {
-    type_does_last(entries, index, before, after)
-  }
+  types_last(entries, before, after)
 
   prove every index in 0..entries.size {
     is_beaten(entries, index, after) == is_beaten(entries, index, before)
@@ -58,9 +56,9 @@ spec fn type_lasts(entries: [Entry], index: Int, before: View, after: View) -> B
         and type_matches(entries, index, after) == type_matches(entries, index, before)))
 }
 
-proof fn type_does_last(entries: [Entry], index: Int, before: View, after: View) {
+proof fn types_last(entries: [Entry], before: View, after: View) {
   require after.extends(before)
-  claim type_lasts(entries, index, before, after)
+  claim every index in 0..entries.size { type_lasts(entries, index, before, after) }
 
   prove every entry in entries {
     (entry.signature.first_pass(before) is none or entry.signature.first_pass(after) is not none)
@@ -84,9 +82,7 @@ pub proof fn next_moves_on(
   require is_next(:bytes(first), entries, before), is_next(:bytes(second), entries, after)
   claim first.at <= second.at
 
-  prove every index in 0..entries.size { type_lasts(entries, index, before, after) } by {
-    type_does_last(entries, index, before, after)
-  }
+  types_last(entries, before, after)
 
   prove every index in 0..entries.size {
     if type_wants(entries, index, :bytes(second), after) and not is_beaten(entries, index, after) {

@@ -10,12 +10,7 @@ pub proof fn signature_lasts(signature: Signature, earlier: View, later: View) {
     signature.is_settled(later) and signature.first_pass(later) == signature.first_pass(earlier)
   }
 
-  prove every tests in signature.any_of {
-    (not all_pass(tests, earlier) or all_pass(tests, later))
-      and (not one_fails(tests, earlier) or one_fails(tests, later))
-  } by {
-    tests_last(tests, earlier, later)
-  }
+  alternatives_last(signature, earlier, later)
 }
 
 pub proof fn evidence_lasts(
@@ -40,12 +35,7 @@ pub proof fn wants_move_on(signature: Signature, earlier: View, later: View, sec
     signature.wants(:bytes(first), earlier) and first.at <= second.at
   }
 
-  prove every tests in signature.any_of {
-    (not all_pass(tests, earlier) or all_pass(tests, later))
-      and (not one_fails(tests, earlier) or one_fails(tests, later))
-  } by {
-    tests_last(tests, earlier, later)
-  }
+  alternatives_last(signature, earlier, later)
 
   prove every tests in signature.any_of {
     every index in 0..tests.size {
@@ -59,6 +49,17 @@ pub proof fn wants_move_on(signature: Signature, earlier: View, later: View, sec
     spec before = answer_of(tests, index - 1, earlier)
     spec after = answer_of(tests, index - 1, later)
     answer_moves_on(tests[index], earlier, later, before, after, second)
+  }
+}
+
+// An alternative that has passed or failed stays so.
+proof fn alternatives_last(signature: Signature, earlier: View, later: View) {
+  require later.extends(earlier)
+  claim every tests in signature.any_of {
+    (not all_pass(tests, earlier) or all_pass(tests, later))
+      and (not one_fails(tests, earlier) or one_fails(tests, later))
+  } by {
+    tests_last(tests, earlier, later)
   }
 }
 
