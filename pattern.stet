@@ -28,7 +28,7 @@ pub fn Pattern.search(self, view: View, from: Size, to: Size) -> Outcome {
 
   var start = from
   while start + @bytes.size <= to {
-    invariant from <= start and every earlier in from..start { @is_ruled_out(view, earlier) }
+    invariant from <= start and every other in from..start { @is_ruled_out(view, other) }
     decreases to - start
 
     run = view.run(start).first_items(to - start)
@@ -57,7 +57,7 @@ pub fn Pattern.search_backward(self, view: View, from: Size, to: Size) -> Outcom
   var end = to
   while end - @bytes.size >= from {
     invariant end <= to
-      and every later in end - @bytes.size + 1..to - @bytes.size + 1 { @is_ruled_out(view, later) }
+      and every other in end - @bytes.size + 1..to - @bytes.size + 1 { @is_ruled_out(view, other) }
 
     decreases end
 
@@ -186,7 +186,7 @@ spec fn Pattern.first_candidate(self, view: View, from: Int, to: Int) -> Int? {
 spec fn Pattern.is_first_candidate(self, view: View, from: Int, to: Int, at: Int) -> Bool {
   from <= at <= to - @bytes.size
     and not @is_ruled_out(view, at)
-    and every earlier in from..at { @is_ruled_out(view, earlier) }
+    and every other in from..at { @is_ruled_out(view, other) }
 }
 
 // Going backward, the last such place decides. The request ends with its last gap, and begins at
@@ -225,7 +225,7 @@ spec fn Pattern.last_candidate(self, view: View, from: Int, to: Int) -> Int? {
 spec fn Pattern.is_last_candidate(self, view: View, from: Int, to: Int, at: Int) -> Bool {
   from <= at <= to - @bytes.size
     and not @is_ruled_out(view, at)
-    and every later in at + 1..to - @bytes.size + 1 { @is_ruled_out(view, later) }
+    and every other in at + 1..to - @bytes.size + 1 { @is_ruled_out(view, other) }
 }
 
 spec fn Pattern.is_at(self, view: View, start: Int) -> Bool {

@@ -19,17 +19,17 @@ import ./view { Answer, View }
 // A final verdict never changes, whatever arrives later, and whether or not the sample accepts it.
 pub fn final_verdict_lasts(
   sniffer: Sniffer,
-  before: Sample,
+  earlier: Sample,
   arrivals: [Arrival],
   name: [u8],
 ) -> Bool {
   claim result
 
-  after = with_arrivals(before, arrivals)
-  first = sniffer.sniff(before, name)
-  second = sniffer.sniff(after, name)
-  proof sniff.verdict_lasts(sniffer, :partial(before), :partial(after), name, first, second)
-  first is not :final(_) or second == first
+  later = with_arrivals(earlier, arrivals)
+  before = sniffer.sniff(earlier, name)
+  after = sniffer.sniff(later, name)
+  proof sniff.verdict_lasts(sniffer, :partial(earlier), :partial(later), name, before, after)
+  before is not :final(_) or after == before
 }
 
 // A final verdict is the answer for any whole file that the sample could have come from.
@@ -163,7 +163,7 @@ pub proof fn absence_asks_alike(plain: Test, view: View, previous: Answer) {
 // one, whatever arrives between them.
 pub fn requests_move_forward(
   signatures: [Signature],
-  before: Sample,
+  earlier: Sample,
   arrivals: [Arrival],
   name: [u8],
 ) -> Bool {
@@ -171,14 +171,14 @@ pub fn requests_move_forward(
   claim result
 
   sniffer = Sniffer(signatures) catch _ { return true }
-  after = with_arrivals(before, arrivals)
-  :needs(first, _) = sniffer.sniff(before, name) else return true
-  :needs(second, _) = sniffer.sniff(after, name) else return true
+  later = with_arrivals(earlier, arrivals)
+  :needs(first, _) = sniffer.sniff(earlier, name) else return true
+  :needs(second, _) = sniffer.sniff(later, name) else return true
   proof sniff.request_moves_on(
     sniffer,
     signatures,
-    :partial(before),
-    :partial(after),
+    :partial(earlier),
+    :partial(later),
     first,
     second,
   )
@@ -221,15 +221,15 @@ pub fn search_needs_few_requests(
 
     :needs(:bytes(range)) =
       outcome else return proof_only(count == 0 or reach(count - 1) < to - from)
-    spec before = seen
+    spec earlier = seen
     spec count += 1
     if range.at < file.size { seen.add(range.at, file[range.at..].first_items(range.size)) }
     if range.at + range.size > file.size { seen.end_at(max(range.at, file.size)) }
 
-    proof search_doubles(pattern, :partial(before), :partial(seen), from, to)
+    proof search_doubles(pattern, :partial(earlier), :partial(seen), from, to)
     proof backward_search_doubles(
       pattern,
-      :partial(before),
+      :partial(earlier),
       :partial(seen),
       from,
       min(to, seen.end),
@@ -273,7 +273,7 @@ pub fn reading_finds_the_answer(
     decreases (seen.end, unseen_count(seen, file.size), if seen.size() is none { 1 } else { 0 })
 
     verdict = sniffer.sniff(seen, name)
-    spec before = seen
+    spec earlier = seen
     match verdict {
       :final(_) => {
         best = sniffer.identify(file, name)
@@ -283,13 +283,13 @@ pub fn reading_finds_the_answer(
       :needs(range, _) if range.at >= file.size => seen.end_at(range.at)
       :needs(range, _) => {
         seen.add(range.at, file[range.at..].first_items(min(range.size, read_size)))
-        proof fewer_are_unseen(before, seen, range.at, file.size)
+        proof fewer_are_unseen(earlier, seen, range.at, file.size)
       }
       :needs_size(_) if knows_size => seen.set_size(file.size)
       :needs_size(_) if seen.extent() == file.size => seen.finish()
       :needs_size(_) => {
         seen.push(file[seen.extent()..].first_items(read_size))
-        proof fewer_are_unseen(before, seen, before.extent(), file.size)
+        proof fewer_are_unseen(earlier, seen, earlier.extent(), file.size)
       }
     }
   }
@@ -298,11 +298,11 @@ pub fn reading_finds_the_answer(
 // The laws about samples.
 
 // A known size never changes, whatever arrives later, and whether or not the sample accepts it.
-pub fn known_size_lasts(before: Sample, arrivals: [Arrival]) -> Bool {
+pub fn known_size_lasts(earlier: Sample, arrivals: [Arrival]) -> Bool {
   claim result
 
-  after = with_arrivals(before, arrivals)
-  before.size() is none or after.size() == before.size()
+  later = with_arrivals(earlier, arrivals)
+  earlier.size() is none or later.size() == earlier.size()
 }
 
 // A sample accepts all that's true of a file, and never takes a mere bound for the file's size.

@@ -4,7 +4,7 @@
 part proofs/ranking
 
 import ./hierarchy { Entry, ancestors_share_line, is_arranged, line }
-import ./signature { Status, earlier, goes_first, signature_lasts, wants_move_on }
+import ./signature { Status, first_need, goes_first, signature_lasts, wants_move_on }
 import ./view { Need, Range, View }
 
 const ruled_out = Status { alternative: none, need: none }
@@ -43,7 +43,7 @@ fn check_subtype(entry: Entry, parent: Status, view: View) -> Status {
 
   Status {
     alternative: if parent.alternative is none { none } else { own.alternative },
-    need: earlier(parent.need, own.need),
+    need: first_need(parent.need, own.need),
   }
 }
 
@@ -83,7 +83,7 @@ pub fn next_need(entries: [Entry], statuses: [Status], leader: Size?) -> Need? {
   for index, status in statuses {
     if status.need is none { continue }
     if leader is some(best) and entries[index].rank < entries[best].rank { continue }
-    need = earlier(need, status.need)
+    need = first_need(need, status.need)
   }
 
   need

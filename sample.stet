@@ -289,9 +289,9 @@ fn Sample.fill_gap(edit self, at: Size, bytes: [u8]) -> Size {
   }
 
   // Each old piece lies within a new one. Naming that one spares the prover a long search.
-  spec before = (old self).pieces.items()
-  prove every i, piece in before {
-    holder = @pieces.items()[if i < index { i } else { i + @pieces.size - before.size }]
+  spec old_pieces = (old self).pieces.items()
+  prove every i, piece in old_pieces {
+    holder = @pieces.items()[if i < index { i } else { i + @pieces.size - old_pieces.size }]
     holder.at <= piece.at and piece.end() <= holder.end()
   }
 
@@ -308,11 +308,15 @@ pub spec fn Sample.known_size(self) -> Int? {
   if @is_size_stated or @end == 0 or @byte(@end - 1) is not none { @end } else { none }
 }
 
-// Whether this is the sample `before` with these bytes, and no others, added.
-pub spec fn Sample.is_with(self, before: Sample, at: Int, bytes: [u8]) -> Bool {
-  @end == before.end and @is_size_stated == before.is_size_stated and every offset: Int {
+// Whether this is the sample `earlier` with these bytes, and no others, added.
+pub spec fn Sample.is_with(self, earlier: Sample, at: Int, bytes: [u8]) -> Bool {
+  @end == earlier.end and @is_size_stated == earlier.is_size_stated and every offset: Int {
     @byte(offset)
-      == if at <= offset < at + bytes.size { some(bytes[offset - at]) } else { before.byte(offset) }
+      == if at <= offset < at + bytes.size {
+        some(bytes[offset - at])
+      } else {
+        earlier.byte(offset)
+      }
   }
 }
 

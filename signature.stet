@@ -57,7 +57,7 @@ internal fn Signature.check(self, view: View) -> Status {
     match check_all(tests, view) {
       :passed => return Status { alternative, need }
       :failed => {}
-      :needs(next) => need = earlier(need, next)
+      :needs(next) => need = first_need(need, next)
     }
   }
 
@@ -118,7 +118,7 @@ fn check_all(tests: [Test], view: View) -> Progress {
     match outcome {
       :passed(_) => {}
       :failed => return :failed
-      :needs(next) => need = earlier(need, next)
+      :needs(next) => need = first_need(need, next)
     }
 
     previous = outcome
@@ -130,7 +130,7 @@ fn check_all(tests: [Test], view: View) -> Progress {
 // Chooses which of two requests to make first. The lower offset goes first, so that reading moves
 // forward and begins with the header, which rules out the most. After that, the larger one does.
 // The size goes last, since the caller may have to read everything to learn it.
-pub fn earlier(first: Need?, second: Need?) -> Need? {
+pub fn first_need(first: Need?, second: Need?) -> Need? {
   claim result == first or result == second
   claim (result is none) == (first is none and second is none)
   claim if first is some(need) { goes_first(result, need) }

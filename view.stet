@@ -127,7 +127,7 @@ pub spec fn View.known_size(self) -> Int? {
 
 // Whether the data's size is sure to be more than an offset.
 pub spec fn View.goes_past(self, at: Int) -> Bool {
-  at < (@known_size() else 0) or any later in at..@end() { @byte(later) is not none }
+  at < (@known_size() else 0) or any offset in at..@end() { @byte(offset) is not none }
 }
 
 pub spec fn View.has_all(self, from: Int, to: Int) -> Bool {

@@ -11,17 +11,17 @@ spec fn unseen_count(seen: Sample, size: Int) -> Int {
   unseen_count(seen, size - 1) + if seen.byte(size - 1) is none { 1 } else { 0 }
 }
 
-proof fn fewer_are_unseen(before: Sample, after: Sample, at: Int, size: Int) {
+proof fn fewer_are_unseen(earlier: Sample, later: Sample, at: Int, size: Int) {
   require every offset in 0..size {
-    before.byte(offset) is none or after.byte(offset) is not none
+    earlier.byte(offset) is none or later.byte(offset) is not none
   }
 
-  require before.byte(at) is none, after.byte(at) is not none
+  require earlier.byte(at) is none, later.byte(at) is not none
   decreases max(0, size)
-  claim unseen_count(after, size) + (if 0 <= at < size { 1 } else { 0 })
-    <= unseen_count(before, size)
+  claim unseen_count(later, size) + (if 0 <= at < size { 1 } else { 0 })
+    <= unseen_count(earlier, size)
 
-  if size > 0 { fewer_are_unseen(before, after, at, size - 1) }
+  if size > 0 { fewer_are_unseen(earlier, later, at, size - 1) }
 }
 
 // How much of its window a search has been through, if it isn't settled.

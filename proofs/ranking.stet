@@ -24,24 +24,24 @@ pub proof fn leaders_are_right(leaders: [Size], entries: [Entry], statuses: [Sta
 }
 
 // Once a view is decided, more bytes leave it decided, with the same leaders.
-pub proof fn decision_lasts(entries: [Entry], before: View, after: View) {
-  require after.extends(before), is_decided(entries, before)
-  claim is_decided(entries, after)
+pub proof fn decision_lasts(entries: [Entry], earlier: View, later: View) {
+  require later.extends(earlier), is_decided(entries, earlier)
+  claim is_decided(entries, later)
   claim every index in 0..entries.size {
-    is_leader(entries, index, after) == is_leader(entries, index, before)
+    is_leader(entries, index, later) == is_leader(entries, index, earlier)
   }
 
-  types_last(entries, before, after)
+  types_last(entries, earlier, later)
 
   prove every index in 0..entries.size {
-    is_beaten(entries, index, after) == is_beaten(entries, index, before)
+    is_beaten(entries, index, later) == is_beaten(entries, index, earlier)
   } by {
     prove every other in 0..entries.size {
-      if type_matches(entries, other, after) and outranks(entries, other, index) {
-        is_beaten(entries, index, before)
+      if type_matches(entries, other, later) and outranks(entries, other, index) {
+        is_beaten(entries, index, earlier)
       }
     } by {
-      prove type_matches(entries, other, before) or is_beaten(entries, other, before)
+      prove type_matches(entries, other, earlier) or is_beaten(entries, other, earlier)
       prove every top in 0..entries.size {
         if outranks(entries, top, other) { outranks(entries, top, index) }
       }
@@ -49,57 +49,57 @@ pub proof fn decision_lasts(entries: [Entry], before: View, after: View) {
   }
 }
 
-spec fn type_lasts(entries: [Entry], index: Int, before: View, after: View) -> Bool {
-  (not type_matches(entries, index, before) or type_matches(entries, index, after))
-    and (is_open(entries, index, before)
-      or (not is_open(entries, index, after)
-        and type_matches(entries, index, after) == type_matches(entries, index, before)))
+spec fn type_lasts(entries: [Entry], index: Int, earlier: View, later: View) -> Bool {
+  (not type_matches(entries, index, earlier) or type_matches(entries, index, later))
+    and (is_open(entries, index, earlier)
+      or (not is_open(entries, index, later)
+        and type_matches(entries, index, later) == type_matches(entries, index, earlier)))
 }
 
-proof fn types_last(entries: [Entry], before: View, after: View) {
-  require after.extends(before)
-  claim every index in 0..entries.size { type_lasts(entries, index, before, after) }
+proof fn types_last(entries: [Entry], earlier: View, later: View) {
+  require later.extends(earlier)
+  claim every index in 0..entries.size { type_lasts(entries, index, earlier, later) }
 
   prove every entry in entries {
-    (entry.signature.first_pass(before) is none or entry.signature.first_pass(after) is not none)
-      and (not entry.signature.is_settled(before)
-        or (entry.signature.is_settled(after)
-          and entry.signature.first_pass(after) == entry.signature.first_pass(before)))
+    (entry.signature.first_pass(earlier) is none or entry.signature.first_pass(later) is not none)
+      and (not entry.signature.is_settled(earlier)
+        or (entry.signature.is_settled(later)
+          and entry.signature.first_pass(later) == entry.signature.first_pass(earlier)))
   } by {
-    signature_lasts(entry.signature, before, after)
+    signature_lasts(entry.signature, earlier, later)
   }
 }
 
 // A type that could matter later could matter before too, and then wanted something no further on.
 pub proof fn next_moves_on(
   entries: [Entry],
-  before: View,
-  after: View,
+  earlier: View,
+  later: View,
   first: Range,
   second: Range,
 ) {
-  require after.extends(before), every entry in entries { entry.signature.is_direct() }
-  require is_next(:bytes(first), entries, before), is_next(:bytes(second), entries, after)
+  require later.extends(earlier), every entry in entries { entry.signature.is_direct() }
+  require is_next(:bytes(first), entries, earlier), is_next(:bytes(second), entries, later)
   claim first.at <= second.at
 
-  types_last(entries, before, after)
+  types_last(entries, earlier, later)
 
   prove every index in 0..entries.size {
-    if type_wants(entries, index, :bytes(second), after) and not is_beaten(entries, index, after) {
+    if type_wants(entries, index, :bytes(second), later) and not is_beaten(entries, index, later) {
       first.at <= second.at
     }
   } by {
     // A type never reopens, and one that's beaten stays so.
-    prove is_open(entries, index, before) and not is_beaten(entries, index, before)
+    prove is_open(entries, index, earlier) and not is_beaten(entries, index, earlier)
     prove every member in line(entries, index) {
-      if entries.get(member) is some(entry) and entry.signature.wants(:bytes(second), after) {
+      if entries.get(member) is some(entry) and entry.signature.wants(:bytes(second), later) {
         first.at <= second.at
       }
     } by {
-      wants_move_on(entries[member].signature, before, after, second)
+      wants_move_on(entries[member].signature, earlier, later, second)
       prove every range: Range {
-        if entries[member].signature.wants(:bytes(range), before) {
-          could_matter(:bytes(range), entries, before)
+        if entries[member].signature.wants(:bytes(range), earlier) {
+          could_matter(:bytes(range), entries, earlier)
         }
       }
     }

@@ -4,54 +4,55 @@ part of sniff
 
 internal proof fn verdict_lasts(
   sniffer: Sniffer,
-  before: View,
-  after: View,
+  earlier: View,
+  later: View,
   file_name: [u8],
-  first: Verdict,
-  second: Verdict,
+  before: Verdict,
+  after: Verdict,
 ) {
-  require after.extends(before)
-  require sniffer.is_verdict(first, before, file_name), sniffer.is_verdict(second, after, file_name)
-  claim if first is :final(_) { second == first }
+  require later.extends(earlier)
+  require sniffer.is_verdict(before, earlier, file_name),
+    sniffer.is_verdict(after, later, file_name)
+  claim if before is :final(_) { after == before }
 
-  if first is :final(a) {
-    ranking.decision_lasts(sniffer.entries, before, after)
-    if second is :final(b) { best_lasts(sniffer, before, after, file_name, a, b) }
+  if before is :final(a) {
+    ranking.decision_lasts(sniffer.entries, earlier, later)
+    if after is :final(b) { best_lasts(sniffer, earlier, later, file_name, a, b) }
   }
 }
 
 internal proof fn final_is_best(
   sniffer: Sniffer,
-  before: View,
-  after: View,
+  earlier: View,
+  later: View,
   file_name: [u8],
   verdict: Verdict,
   best: Match?,
 ) {
-  require after.extends(before)
-  require sniffer.is_verdict(verdict, before, file_name), sniffer.is_best(best, after, file_name)
-  claim if verdict is :final(first) { first == best }
+  require later.extends(earlier)
+  require sniffer.is_verdict(verdict, earlier, file_name), sniffer.is_best(best, later, file_name)
+  claim if verdict is :final(before) { before == best }
 
-  if verdict is :final(first) { best_lasts(sniffer, before, after, file_name, first, best) }
+  if verdict is :final(before) { best_lasts(sniffer, earlier, later, file_name, before, best) }
 }
 
 proof fn best_lasts(
   sniffer: Sniffer,
-  before: View,
-  after: View,
+  earlier: View,
+  later: View,
   file_name: [u8],
-  first: Match?,
-  second: Match?,
+  before: Match?,
+  after: Match?,
 ) {
-  require after.extends(before), is_decided(sniffer.entries, before)
-  require sniffer.is_best(first, before, file_name), sniffer.is_best(second, after, file_name)
-  claim first == second
+  require later.extends(earlier), is_decided(sniffer.entries, earlier)
+  require sniffer.is_best(before, earlier, file_name), sniffer.is_best(after, later, file_name)
+  claim before == after
 
-  leaders_last(sniffer.entries, before, after)
-  if first is some(a) and second is some(b) {
+  leaders_last(sniffer.entries, earlier, later)
+  if before is some(a) and after is some(b) {
     spec indexes = range_list(0, sniffer.entries.size)
-    spec winner = indexes.find_where(index => sniffer.reports(a, index, before, file_name))
-    spec other = indexes.find_where(index => sniffer.reports(b, index, after, file_name))
+    spec winner = indexes.find_where(index => sniffer.reports(a, index, earlier, file_name))
+    spec other = indexes.find_where(index => sniffer.reports(b, index, later, file_name))
 
     // Each index is at its own position in the list.
     prove every index in 0..sniffer.entries.size { indexes[index] == index }
@@ -59,66 +60,66 @@ proof fn best_lasts(
     // Each match reports some type, so both searches find one.
     prove winner is not none and other is not none
     if winner is some(i) and other is some(j) {
-      report_lasts(sniffer, before, after, file_name, a, i, b, j)
+      report_lasts(sniffer, earlier, later, file_name, a, i, b, j)
     }
   }
 }
 
-proof fn leaders_last(entries: [Entry], before: View, after: View) {
-  require after.extends(before), is_decided(entries, before)
-  claim ranking.all_leaders(entries, before) == ranking.all_leaders(entries, after)
+proof fn leaders_last(entries: [Entry], earlier: View, later: View) {
+  require later.extends(earlier), is_decided(entries, earlier)
+  claim ranking.all_leaders(entries, earlier) == ranking.all_leaders(entries, later)
 
-  ranking.decision_lasts(entries, before, after)
+  ranking.decision_lasts(entries, earlier, later)
 
   // The same types lead in both views. Citing this spares the prover a long search.
   filter_same(
     range_list(0, entries.size),
-    index => is_leader(entries, index, before),
-    index => is_leader(entries, index, after),
+    index => is_leader(entries, index, earlier),
+    index => is_leader(entries, index, later),
   )
 }
 
 proof fn report_lasts(
   sniffer: Sniffer,
-  before: View,
-  after: View,
+  earlier: View,
+  later: View,
   file_name: [u8],
-  first: Match,
+  before: Match,
   winner: Int,
-  second: Match,
+  after: Match,
   other: Int,
 ) {
-  require after.extends(before), is_decided(sniffer.entries, before)
-  require ranking.all_leaders(sniffer.entries, before)
-    == ranking.all_leaders(sniffer.entries, after)
-  require sniffer.reports(first, winner, before, file_name),
-    sniffer.reports(second, other, after, file_name)
-  claim first == second
+  require later.extends(earlier), is_decided(sniffer.entries, earlier)
+  require ranking.all_leaders(sniffer.entries, earlier)
+    == ranking.all_leaders(sniffer.entries, later)
+  require sniffer.reports(before, winner, earlier, file_name),
+    sniffer.reports(after, other, later, file_name)
+  claim before == after
 
-  prove is_leader(sniffer.entries, winner, before)
+  prove is_leader(sniffer.entries, winner, earlier)
 
-  evidence_lasts(sniffer, winner, before, after, first.evidence, second.evidence)
+  line_evidence_lasts(sniffer, winner, earlier, later, before.evidence, after.evidence)
 }
 
-proof fn evidence_lasts(
+proof fn line_evidence_lasts(
   sniffer: Sniffer,
   index: Int,
-  before: View,
-  after: View,
-  first: [Evidence],
-  second: [Evidence],
+  earlier: View,
+  later: View,
+  before: [Evidence],
+  after: [Evidence],
 ) {
-  require after.extends(before), ranking.is_settled(sniffer.entries, index, before)
-  require sniffer.is_evidence(first, index, before), sniffer.is_evidence(second, index, after)
-  claim first == second
+  require later.extends(earlier), ranking.is_settled(sniffer.entries, index, earlier)
+  require sniffer.is_evidence(before, index, earlier), sniffer.is_evidence(after, index, later)
+  claim before == after
 
-  prove every depth, member in line(sniffer.entries, index) { first[depth] == second[depth] } by {
+  prove every depth, member in line(sniffer.entries, index) { before[depth] == after[depth] } by {
     signature.evidence_lasts(
       sniffer.entries[member].signature,
-      before,
-      after,
-      first[depth],
-      second[depth],
+      earlier,
+      later,
+      before[depth],
+      after[depth],
     )
   }
 }
@@ -126,17 +127,17 @@ proof fn evidence_lasts(
 internal proof fn request_moves_on(
   sniffer: Sniffer,
   signatures: [Signature],
-  before: View,
-  after: View,
+  earlier: View,
+  later: View,
   first: Range,
   second: Range,
 ) {
   require sniffer.is_made_from(signatures), every listed in signatures { listed.is_direct() }
-  require after.extends(before)
-  require sniffer.is_request(:bytes(first), before), sniffer.is_request(:bytes(second), after)
+  require later.extends(earlier)
+  require sniffer.is_request(:bytes(first), earlier), sniffer.is_request(:bytes(second), later)
   claim first.at <= second.at
 
-  ranking.next_moves_on(sniffer.entries, before, after, first, second)
+  ranking.next_moves_on(sniffer.entries, earlier, later, first, second)
 }
 
 internal proof fn ties_are_listed(
