@@ -84,8 +84,9 @@ pub fn View.run_before(self, end: Size) -> [u8] {
   }
 }
 
-// Returns the first offset in `from..to` whose byte hasn't been seen.
-pub fn View.first_gap(self, from: Size, to: Size) -> Size? {
+// Returns the first offset in `from..to` whose byte hasn't been seen. It's inlined so that its
+// callers can see the result's bounds, and need no guards for them.
+pub inline fn View.first_gap(self, from: Size, to: Size) -> Size? {
   claim result == @first_unseen(from, to)
 
   for at in from..to {

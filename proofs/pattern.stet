@@ -14,7 +14,9 @@ pub proof fn search_lasts(pattern: Pattern, earlier: View, later: View, from: In
 
   // A match is still the first place that isn't ruled out. Saying so spares the prover a long
   // search.
-  if before is :at(at) { prove pattern.is_first_candidate(later, from, min(to, later.end()), at) }
+  if before is :at(at) {
+    prove pattern.is_first_candidate(later, from, min(to, later.end()), at)
+  }
 }
 
 // While it isn't settled, they only move its request forward.
