@@ -177,9 +177,9 @@ the table afresh, so it's faster to read the whole range before you call it agai
 
 ## What a signature can't tell
 ### Signatures that text could match
-Text can match a signature that's only letters. The demo calls any file that begins with "GIF87a" or
-"GIF89a" a GIF, and any with "CD001" at offset 32,769 an ISO image, even if it's plain text. Its tar
-and DOS signatures avoid that by testing for a zero byte too.
+Text can match a signature that's only letters. The demo takes text for a GIF if it begins with
+"GIF87a" or "GIF89a", and for an ISO image if it has "CD001" at offset 32,769. Its tar and DOS
+signatures avoid that by testing for a zero byte too.
 
 The demo calls a file a tar if, at 257, it has "ustar" and a zero byte, or "ustar", two spaces and a
 zero byte. That misses the oldest tars, which have no such mark, and an empty one. It doesn't test
